@@ -1,0 +1,16 @@
+# Notes
+
+## Open questions
+- **What did the old module round, and for which layout?** SPEC.md doesn't say. Here it knows one planetary stage with a fixed ring, followed by two parallel stages, and it rounds each ratio to one decimal place, as a nameplate does. It can't describe any other train, so such a train is labeled by the exact method alone.
+- **Is a train locked if only a side branch can't move?** Here "locked" means that the input shaft can't turn. Another shaft that the gears hold still is accepted, with a ratio of 0.
+- **What is the tolerance measured against?** Here it's a percentage of the measured peak, or a number of hertz. A frequency exactly at the limit fits.
+- **Has an identification changed if the part is the same, and only the fault differs?** Here it hasn't, since the same part would be replaced. Both faults are still printed.
+- **Are bevel and worm gears needed?** Here all axes are taken to be parallel.
+
+## Rules that must always hold
+1. The speed ratios that I'm given are exact fractions, and no gear contact that I declared slips at those speeds.
+2. I'm never given speeds for a train that's locked, or that has a shaft whose speed the input doesn't decide.
+3. A train that can turn, in just one way, is never called locked or undetermined.
+4. Every part that fits a peak within my tolerance is named, and no part that doesn't.
+5. A peak is reported as changed exactly when the two methods blame different parts, and as ambiguous exactly when a method blames several.
+6. Both methods use the old module's bearing formulas, so only the speed ratios can make them disagree about a bearing.
