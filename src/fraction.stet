@@ -1,0 +1,100 @@
+// Exact fractions of any size.
+import big { Integer }
+import decimal
+import printf
+import system
+
+// It's kept in lowest terms, so `==` compares values.
+pub type Fraction { pub readonly numerator: Integer, pub readonly denominator: Integer }
+  claim @denominator.value() > 0
+
+pub Fraction is Equal
+
+pub Fraction is Shown {
+  fn text(self) -> Text {
+    if @denominator.to_int() == 1 { "{@numerator}" } else { "{@numerator}/{@denominator}" }
+  }
+}
+
+// Whether this fraction equals `above / below`, where `below` isn't 0.
+pub spec fn Fraction.is_quotient(self, above: Int, below: Int) -> Bool {
+  @numerator.value() * below == above * @denominator.value()
+}
+
+// Divides by a number that's known to be a factor.
+pub fn divide_exactly(number: Integer, factor: Integer) -> Integer {
+  claim factor.value() != 0 and result.value() * factor.value() == number.value()
+
+  division = number.div_rem_truncated(factor) else panic("a factor isn't 0")
+  if not division.remainder.is_zero() { panic("a factor leaves no remainder") }
+  division.quotient
+}
+
+pub fn Fraction.of(above: Integer, below: Integer) -> Fraction {
+  require not below.is_zero()
+
+  claim result.is_quotient(above.value(), below.value())
+
+  common = Integer.from_sign_and_magnitude(below.negative, above.magnitude.gcd(below.magnitude))
+  Fraction { numerator: divide_exactly(above, common), denominator: divide_exactly(below, common) }
+}
+
+pub fn Fraction.whole(number: Int) -> Fraction {
+  claim result.is_quotient(number, 1)
+
+  Fraction { numerator: Integer.from_int(number), denominator: Integer.from_int(1) }
+}
+
+// Reads a decimal number, such as 29.7 or 2.97e1, without rounding it. It has to be within the
+// range of a float, or a few bytes such as 1e999999999 would fill the memory.
+pub fn Fraction.read(text: Str) -> Fraction? {
+  written = try decimal.split(text)
+  (digits, exponent) = written.significant()
+  if digits.is_empty() { return Fraction.whole(0) }
+
+  nearest = try text.to_float()
+  if nearest == 0.0 or not nearest.is_finite() { return none }
+
+  magnitude = try big.Nat.parse_decimal(digits, system.no_limit)
+  number = Integer.from_sign_and_magnitude(written.is_negative, magnitude)
+  ten = Integer.from_int(10)
+  Fraction.of(number.mul(ten.pow(max(exponent, 0))), ten.pow(max(-exponent, 0)))
+}
+
+// Rounds to 12 significant digits, which drops the noise of binary arithmetic. Where C works out
+// 5.7 * 3.6 as 20.520000000000003, this gives 20.52.
+pub fn Fraction.of_float(number: F64) -> Fraction? {
+  Fraction.read(printf.format_double(number, 'e', 11))
+}
+
+pub fn Fraction.is_zero(self) -> Bool { @numerator.is_zero() }
+pub fn Fraction.is_negative(self) -> Bool { @numerator.negative }
+
+pub fn Fraction.abs(self) -> Fraction { Fraction { ..self, numerator: @numerator.abs() } }
+
+pub fn Fraction.mul(self, other: Fraction) -> Fraction {
+  Fraction.of(@numerator.mul(other.numerator), @denominator.mul(other.denominator))
+}
+
+pub fn Fraction.div(self, other: Fraction) -> Fraction {
+  require not other.is_zero()
+
+  Fraction.of(@numerator.mul(other.denominator), @denominator.mul(other.numerator))
+}
+
+pub fn Fraction.sub(self, other: Fraction) -> Fraction {
+  difference = @numerator.mul(other.denominator).sub(other.numerator.mul(@denominator))
+  Fraction.of(difference, @denominator.mul(other.denominator))
+}
+
+// Rounds for display, with ties going away from 0.
+pub fn Fraction.to_fixed(self, places: Size) -> Text {
+  require places >= 1
+
+  scaled = @numerator.mul(Integer.from_int(10).pow(places))
+  rounded = scaled.div_rounded(@denominator, :half_up) else panic("a denominator isn't 0")
+  digits = rounded.magnitude.decimal().pad_start(places + 1, '0')
+  point = digits.size - places
+  sign = if rounded.negative { "-" } else { "" }
+  "{sign}{digits[..point]}.{digits[point..]}"
+}

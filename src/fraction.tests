@@ -1,0 +1,47 @@
+type Divisor = i16 where it != 0
+
+fn ratio(above: Int, below: Int) -> Fraction {
+  Fraction.of(Integer.from_int(above), Integer.from_int(below))
+}
+
+test "a fraction is in lowest terms, with its sign on top" {
+  expect "{ratio(6, -4)}" == "-3/2"
+  expect "{ratio(-6, -3)}" == "2"
+  expect "{ratio(0, -7)}" == "0"
+}
+
+test "arithmetic follows the school rules" (a: i16, b: Divisor, c: Divisor, d: Divisor) {
+  (left, right) = (ratio(a, b), ratio(c, d))
+  expect left.mul(right) == ratio(Int(a) * c, Int(b) * d)
+  expect left.div(right) == ratio(Int(a) * d, Int(b) * c)
+  expect left.sub(right) == ratio(Int(a) * d - Int(c) * b, Int(b) * d)
+  expect left.abs() == ratio(Int(a).abs(), Int(b).abs())
+}
+
+test "a decimal is read exactly" {
+  expect Fraction.read("0.1") == ratio(1, 10)
+  expect Fraction.read("-12.50") == ratio(-25, 2)
+  expect Fraction.read("2.97e+01") == ratio(297, 10)
+  expect Fraction.read("1200") == ratio(1200, 1)
+  expect Fraction.read("0.0") == ratio(0, 1)
+  expect Fraction.read("1.000000000000000000000001") != ratio(1, 1)
+}
+
+test "anything else isn't a number" {
+  text = each("", ".", "12,5", "1/2", "nan", "inf", "1 2", "1e999999999", "1e-999999999")
+  expect Fraction.read(text) is none
+}
+
+test "a float loses its binary noise" {
+  expect Fraction.of_float(5.7 * 3.6) == ratio(2052, 100)
+  expect Fraction.of_float(0.0) == ratio(0, 1)
+  expect Fraction.of_float(F64.max_value()) is not none
+  expect Fraction.of_float(F64.infinity()) is none
+}
+
+test "a fraction is rounded for display" {
+  expect ratio(40, 7).to_fixed(4) == "5.7143"
+  expect ratio(-1, 8).to_fixed(2) == "-0.13"
+  expect ratio(-1, 1000).to_fixed(2) == "0.00"
+  expect ratio(120, 1).to_fixed(1) == "120.0"
+}
