@@ -1,0 +1,51 @@
+// A gear train: its shafts, the gears on them, and which gears are in contact.
+import ./old_module { Count }
+
+// A position in a Train's shafts.
+pub type ShaftId = Size
+
+// The housing is a shaft that never turns, so that a gear can be fixed to it.
+pub const housing: ShaftId = 0
+
+// A shaft's axis is fixed in its carrier. That's the housing, unless the shaft orbits. `copies`
+// counts the identical shafts on that carrier, such as three planets.
+pub data Shaft { name: Text, carrier: ShaftId, copies: Count }
+
+pub data Gear { name: Text, shaft: ShaftId, teeth: Count, is_internal: Bool }
+
+// Seen from the shaft `frame`, the axes of both gears stand still.
+pub data Mesh { first: Gear, second: Gear, frame: ShaftId }
+
+pub data Train { shafts: List<Shaft>, input: ShaftId, meshes: List<Mesh> }
+
+pub fn Mesh.name(self) -> Text { "{@first.name} with {@second.name}" }
+
+pub fn Mesh.joins(self, a: Gear, b: Gear) -> Bool {
+  (@first == a and @second == b) or (@first == b and @second == a)
+}
+
+// Finds the shaft from which the axes of both `a` and `b` stand still. If there's none, gears on
+// them can't stay in contact.
+pub fn common_frame(shafts: [Shaft], a: ShaftId, b: ShaftId) -> ShaftId? {
+  if stands_still_in(shafts, b, shafts[a].carrier) { return shafts[a].carrier }
+  if stands_still_in(shafts, a, shafts[b].carrier) { return shafts[b].carrier }
+  none
+}
+
+// A shaft that meshes with a carrier's planets, as a sun or a ring does, shares the carrier's axis.
+fn stands_still_in(shafts: [Shaft], shaft: ShaftId, frame: ShaftId) -> Bool {
+  support = shafts[frame].carrier
+  shafts[shaft].carrier == frame or shafts[shaft].carrier == support or shaft == support
+}
+
+// How many copies of `mate` each `gear` touches, or none if they can't be shared out evenly. With
+// three planets, a sun touches three, and each planet touches one sun.
+pub fn mate_count(shafts: [Shaft], gear: Gear, mate: Gear, frame: ShaftId) -> Int? {
+  own = copies_in(shafts[gear.shaft], frame)
+  others = copies_in(shafts[mate.shaft], frame)
+  if others % own == 0 { others / own } else if own % others == 0 { 1 } else { none }
+}
+
+fn copies_in(shaft: Shaft, frame: ShaftId) -> Count {
+  if shaft.carrier == frame { shaft.copies } else { 1 }
+}

@@ -1,0 +1,88 @@
+import ./lines { Refusal }
+
+const planetary = """
+  shaft carrier
+  shaft planets on carrier copies 3  # they orbit
+  shaft middle
+
+  input carrier
+  gear ring on housing teeth 99 internal
+  gear planet on planets teeth 39
+  gear sun on middle teeth 21
+  mesh ring planet
+  mesh planet sun
+  """
+
+// Why the planetary train is refused with these lines after it, from line 11.
+fn refusal_with(more: Str) -> Text {
+  _ = parse("{planetary}\n{more}") catch e { return e.message }
+  "accepted"
+}
+
+test "a planet's meshes are seen from its carrier" {
+  parsed = parse(planetary)
+  expect parsed.shafts.map(shaft => shaft.name) == ["housing", "carrier", "planets", "middle"]
+  expect parsed.shafts[2] == Shaft { name: "planets", carrier: 1, copies: 3 }
+  expect parsed.input == 1
+  expect parsed.meshes.map(mesh => mesh.frame) == [1, 1]
+  expect parsed.meshes[0].first == Gear { name: "ring", shaft: 0, teeth: 99, is_internal: true }
+}
+
+test "other meshes are seen from the nearest shaft that carries an axis" {
+  parsed = parse("""
+    {planetary}
+    shaft output
+    shaft idlers on carrier copies 3
+    shaft moons on planets
+    gear pinion on output teeth 10
+    gear idler on idlers teeth 10
+    gear moon on moons teeth 10
+    gear hub on carrier teeth 10
+    mesh sun pinion
+    mesh planet idler
+    mesh idler moon
+    mesh hub moon
+    """)
+  expect parsed.meshes[2..].map(mesh => parsed.shafts[mesh.frame].name)
+    == ["housing", "carrier", "planets", "planets"]
+}
+
+test "a byte-order mark and CR LF are ignored" {
+  expect parse("\u{feff}{planetary.replace("\n", "\r\n")}") == parse(planetary)
+}
+
+test "a train needs an input" {
+  expect parse(each("", "shaft a")) fails Refusal {
+    message: "no line says which shaft is the input",
+  }
+}
+
+test refusal_with {
+  "belt a b"                   => "line 11: expected a line that begins with shaft, input, gear or mesh"
+  "shaft"                      => "line 11: expected: shaft NAME [on CARRIER] [copies N]"
+  "gear a on middle 5"         => "line 11: expected: gear NAME on SHAFT teeth N [internal]"
+  "mesh sun"                   => "line 11: expected: mesh GEAR GEAR"
+  "input"                      => "line 11: expected: input SHAFT"
+  "input middle"               => "line 11: a train has only one input"
+  "shaft housing"              => "line 11: there's already a shaft named housing"
+  "shaft a on a"               => "line 11: no shaft named a is declared above"
+  "shaft a\u{1b}"              => "line 11: a name can't have a control character"
+  "shaft a copies 0"           => "line 11: copies must be at least 1"
+  "gear sun on middle teeth 5" => "line 11: there's already a gear named sun"
+  "gear a on middle teeth -5"  => "line 11: teeth must be at least 1"
+  "gear a on middle teeth 5.5" => "line 11: teeth must be a whole number that fits in 64 bits"
+  "mesh sun moon"              => "line 11: no gear named moon is declared above"
+  "mesh sun sun"               => "line 11: sun and sun are on the same shaft"
+  "mesh sun planet"            => "line 11: sun and planet already mesh"
+}
+
+test "gears that can't mesh are refused" {
+  expect refusal_with("gear a on middle teeth 200 internal\nmesh ring a")
+    == "line 12: ring and a are both internal"
+  expect refusal_with("gear a on middle teeth 99\n{each("mesh ring a", "mesh a ring")}")
+    == "line 12: ring is internal, so it needs more teeth than a"
+  expect refusal_with("shaft b on middle\ngear a on b teeth 9\nmesh a planet")
+    == "line 13: a and planet can't stay in contact, since they orbit on different carriers"
+  expect refusal_with("shaft b on carrier copies 2\ngear a on b teeth 9\nmesh a planet")
+    == "line 13: the copies of a and planet can't be paired evenly"
+}
