@@ -17,6 +17,7 @@ pub data Gear { name: Text, shaft: ShaftId, teeth: Count, is_internal: Bool }
 pub data Mesh { first: Gear, second: Gear, frame: ShaftId }
 
 pub data Train { shafts: List<Shaft>, input: ShaftId, meshes: List<Mesh> }
+  where housing < input < shafts.size
 
 pub fn Mesh.name(self) -> Text { "{@first.name} with {@second.name}" }
 

@@ -47,6 +47,10 @@ fn Draft.add_shaft(edit self, name: Str, carrier: Str, copies: Str) {
 }
 
 fn Draft.set_input(edit self, shaft: Str) {
+  if shaft == "housing" {
+    refuse("the housing can't be the input, since it doesn't turn")
+  }
+
   if @input is not none { refuse("a train has only one input") }
   @input = @shaft(shaft)
 }

@@ -64,6 +64,7 @@ test refusal_with {
   "mesh sun"                   => "line 11: expected: mesh GEAR GEAR"
   "input"                      => "line 11: expected: input SHAFT"
   "input middle"               => "line 11: a train has only one input"
+  "input housing"              => "line 11: the housing can't be the input, since it doesn't turn"
   "shaft housing"              => "line 11: there's already a shaft named housing"
   "shaft a on a"               => "line 11: no shaft named a is declared above"
   "shaft a\u{1b}"              => "line 11: a name can't have a control character"
