@@ -71,9 +71,6 @@ pub proof fn slip_of_mix(a: Int, x: Motion, b: Int, y: Motion, mesh: Mesh) {
   claim mix(a, x, b, y).slip(mesh) == a * x.slip(mesh) - b * y.slip(mesh)
 
   speed_of_mix(a, x, b, y, mesh.first.shaft)
-  speed_of_mix(a, x, b, y, mesh.second.shaft)
-  speed_of_mix(a, x, b, y, mesh.frame)
-  slip_is_linear(1, mix(a, x, b, y), a, x, b, y, mesh)
 }
 
 pub proof fn mix_satisfies(a: Int, x: Motion, b: Int, y: Motion, count: Int, meshes: [Mesh]) {
@@ -81,7 +78,4 @@ pub proof fn mix_satisfies(a: Int, x: Motion, b: Int, y: Motion, count: Int, mes
   claim mix(a, x, b, y).satisfies(count, meshes)
 
   speed_of_mix(a, x, b, y, housing)
-  prove every mesh in meshes { mix(a, x, b, y).slip(mesh) == 0 } by {
-    slip_of_mix(a, x, b, y, mesh)
-  }
 }

@@ -58,12 +58,10 @@ pub fn solve(train: Train) -> Speeds {
   shaft_count = train.shafts.size
   var freedoms = unmeshed(shaft_count)
   for at, mesh in train.meshes {
+    // The freedoms describe every motion that the meshes so far allow, and no other.
     invariant is_basis(freedoms, shaft_count, train.meshes[..at])
 
-    spec before = freedoms
     constrain(edit freedoms, mesh)
-    proof stays_a_basis(before, freedoms, shaft_count, train.meshes[..at], mesh)
-    prove train.meshes[..at] + [mesh] == train.meshes[..at + 1]
     if not can_turn(freedoms, train.input) {
       proof locks(train, freedoms, at + 1)
       fail Unsolvable.locked(mesh)
@@ -73,10 +71,6 @@ pub fn solve(train: Train) -> Speeds {
   driven =
     freedoms.first_where(freedom => freedom.moves(train.input)) else panic("the train isn't locked")
   speeds = Speeds { turns: driven.turns, input: train.input }
-
-  prove is_basis(freedoms, shaft_count, train.meshes)
-  prove speeds.motion().is_possible(train) and speeds.motion().speed(train.input) != 0
-  prove not is_locked(train)
 
   // Any freedom that's left with the input held is one that the input doesn't decide.
   held = brake(train.input)

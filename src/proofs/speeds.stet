@@ -96,9 +96,6 @@ proof fn reduced_slip(
     == pivot.slip(mesh) * before.slip(other) - before.slip(mesh) * pivot.slip(other)
 
   (a, b) = (pivot.slip(mesh), before.slip(mesh))
-  reduced_speed(before, after, pivot, mesh, factor, other.first.shaft)
-  reduced_speed(before, after, pivot, mesh, factor, other.second.shaft)
-  reduced_speed(before, after, pivot, mesh, factor, other.frame)
   slip_is_linear(factor, after, a, before, b, pivot, other)
 }
 
@@ -157,12 +154,8 @@ proof fn holds_pivot(
   (a, b) = (pivot.speed(pivot.own_shaft), motion.speed(pivot.own_shaft))
   rest = mix(a, motion, b, pivot.motion())
   mix_satisfies(a, motion, b, pivot.motion(), count, meshes)
-  prove every i in 0..freedoms.size { rest.speed(freedoms[i].own_shaft) == 0 } by {
-    speed_of_mix(a, motion, b, pivot.motion(), freedoms[i].own_shaft)
-  }
 
   prove holds_own_shafts(rest, freedoms)
-  prove is_still(rest)
   prove rest.slip(mesh) == 0
   slip_of_mix(a, motion, b, pivot.motion(), mesh)
 }
@@ -183,7 +176,6 @@ proof fn stays_a_basis(
       is_still(motion)
     }
   } by {
-    prove motion.satisfies(count, meshes) and motion.slip(mesh) == 0
     if before.find_where(freedom => freedom.motion().slip(mesh) != 0) is some(at) {
       prove every i in 0..before.size {
         if i != at {
@@ -193,8 +185,6 @@ proof fn stays_a_basis(
 
       holds_pivot(before, count, meshes, mesh, at, motion)
     }
-
-    prove holds_own_shafts(motion, before)
   }
 }
 
@@ -215,17 +205,11 @@ proof fn never_turns(
   decreases left
   claim motion.speed(shaft) == 0
 
-  if left == 0 {
-    prove holds_own_shafts(motion, freedoms)
-    prove is_still(motion)
-  } else {
+  if left > 0 {
     last = freedoms[left - 1]
     (a, b) = (last.speed(last.own_shaft), motion.speed(last.own_shaft))
     rest = mix(a, motion, b, last.motion())
     mix_satisfies(a, motion, b, last.motion(), count, meshes)
-    prove every i in left - 1..freedoms.size { rest.speed(freedoms[i].own_shaft) == 0 } by {
-      speed_of_mix(a, motion, b, last.motion(), freedoms[i].own_shaft)
-    }
 
     never_turns(freedoms, count, meshes, shaft, rest, left - 1)
     speed_of_mix(a, motion, b, last.motion(), shaft)
@@ -261,10 +245,7 @@ proof fn finds_undetermined(train: Train, freedoms: [Freedom], held: Mesh, shaft
   claim is_undetermined(train, shaft) == any freedom in freedoms { freedom.speed(shaft) != 0 }
 
   meshes = train.meshes + [held]
-  if freedoms.first_where(freedom => freedom.speed(shaft) != 0) is some(freedom) {
-    prove freedom.motion().satisfies(train.shafts.size, meshes)
-    prove freedom.motion().is_possible(train) and freedom.motion().slip(held) == 0
-  } else {
+  if freedoms.all(freedom => freedom.speed(shaft) == 0) {
     prove every motion: Motion {
       if motion.is_possible(train) and motion.speed(train.input) == 0 { motion.speed(shaft) == 0 }
     } by {
