@@ -19,3 +19,5 @@ gear lay-out on lay teeth 31
 gear return on annulus teeth 107 internal
 mesh drive lay-in
 mesh lay-out return
+
+bearing output on output in rotor rollers 16 diameter 22 pitch 160 angle 0

@@ -19,3 +19,7 @@ mesh low-gear middle-pinion
 gear middle-gear on middle teeth 88
 gear high-pinion on high teeth 22
 mesh middle-gear high-pinion
+
+bearing planet on planets rollers 17 diameter 38 pitch 262 angle 0
+bearing middle on middle rollers 19 diameter 27 pitch 211 angle 12
+bearing high on high rollers 14 diameter 28 pitch 155 angle 0

@@ -1,5 +1,5 @@
 // A gear train: its shafts, the gears on them, and which gears are in contact.
-import ./old_module { Count }
+import ./old_module { Count, Geometry }
 
 // A position in a Train's shafts.
 pub type ShaftId = Size
@@ -16,8 +16,15 @@ pub data Gear { name: Text, shaft: ShaftId, teeth: Count, is_internal: Bool }
 // Seen from the shaft `frame`, the axes of both gears stand still.
 pub data Mesh { first: Gear, second: Gear, frame: ShaftId }
 
-pub data Train { shafts: List<Shaft>, input: ShaftId, meshes: List<Mesh> }
-  where housing < input < shafts.size
+// One race turns with `shaft`, and the other with `support`.
+pub data Bearing { name: Text, shaft: ShaftId, support: ShaftId, geometry: Geometry }
+
+pub data Train {
+  shafts: List<Shaft>,
+  input: ShaftId,
+  meshes: List<Mesh>,
+  bearings: List<Bearing> = [],
+} where housing < input < shafts.size
 
 pub fn Mesh.name(self) -> Text { "{@first.name} with {@second.name}" }
 

@@ -1,7 +1,10 @@
 // Reads the file that declares a train. README.md describes the format.
 import ./lines { refuse }
-import ./old_module { Count }
-import ./train { Gear, Mesh, Shaft, ShaftId, Train, common_frame, housing, mate_count }
+import ./old_module { Count, Degrees, Geometry, Length }
+import ./train { Bearing, Gear, Mesh, Shaft, ShaftId, Train, common_frame, housing, mate_count }
+
+const bearing_usage =
+  "expected: bearing NAME on SHAFT [in SHAFT] rollers N diameter D pitch D angle A"
 
 // What has been declared so far.
 type Draft {
@@ -9,13 +12,14 @@ type Draft {
   input: ShaftId? = none,
   gears: List<Gear> = [],
   meshes: List<Mesh> = [],
+  bearings: List<Bearing> = [],
 }
 
 pub fn parse(text: Str) -> Train {
   var draft = Draft {}
   lines.each_line(text, words => draft.declare(words))
   input = draft.input else refuse("no line says which shaft is the input")
-  Train { shafts: draft.shafts, input, meshes: draft.meshes }
+  Train { shafts: draft.shafts, input, meshes: draft.meshes, bearings: draft.bearings }
 }
 
 fn Draft.declare(edit self, words: [Str]) {
@@ -37,7 +41,12 @@ fn Draft.declare(edit self, words: [Str]) {
     ["mesh", first, second] => @add_mesh(first, second)
     ["mesh", ..] => refuse("expected: mesh GEAR GEAR")
 
-    else => refuse("expected a line that begins with shaft, input, gear or mesh")
+    ["bearing", name, "on", shaft, "in", support, ..] =>
+      @add_bearing(name, shaft, support, words[6..])
+    ["bearing", name, "on", shaft, ..] => @add_bearing(name, shaft, none, words[4..])
+    ["bearing", ..] => refuse(bearing_usage)
+
+    else => refuse("expected a line that begins with shaft, input, gear, mesh or bearing")
   }
 }
 
@@ -84,6 +93,39 @@ fn check_room(gear: Gear, mate: Gear) {
     refuse("{gear.name} is internal, so it needs more teeth than {mate.name}")
   }
 }
+
+fn Draft.add_bearing(edit self, name: Str, shaft_name: Str, support_name: Str?, sizes: [Str]) {
+  check_new_name("bearing", name, @bearings.any(bearing => bearing.name == name))
+  shaft = @shaft(shaft_name)
+  support = if support_name is some(named) { @shaft(named) } else { @shafts[shaft].carrier }
+  if support == shaft { refuse("a bearing's races can't both be on {shaft_name}") }
+  @bearings.push(Bearing { name, shaft, support, geometry: read_geometry(sizes) })
+}
+
+fn read_geometry(words: [Str]) -> Geometry {
+  ["rollers", rollers, "diameter", diameter, "pitch", pitch, "angle", angle] =
+    words else refuse(bearing_usage)
+  roller_diameter = read_length("diameter", diameter)
+  pitch_diameter = read_length("pitch", pitch)
+  if not old_module.is_possible(roller_diameter, pitch_diameter) {
+    refuse("pitch must be larger than diameter, by a ratio that fits in a float")
+  }
+
+  contact_angle = as_degrees(angle) else refuse("angle must be from 0 to 90 degrees")
+  Geometry {
+    rollers: read_count("rollers", rollers),
+    roller_diameter,
+    pitch_diameter,
+    contact_angle,
+  }
+}
+
+fn read_length(what: Str, word: Str) -> Length {
+  number = word.to_float() else refuse("{what} must be a number")
+  Length.of(number) else refuse("{what} must be finite and above 0")
+}
+
+fn as_degrees(word: Str) -> Degrees? { Degrees.of(try word.to_float()) }
 
 fn Draft.shaft(self, name: Str) -> ShaftId {
   @shafts.find_where(shaft => shaft.name == name)

@@ -58,7 +58,7 @@ test "a train needs an input" {
 }
 
 test refusal_with {
-  "belt a b"                   => "line 11: expected a line that begins with shaft, input, gear or mesh"
+  "belt a b"                   => "line 11: expected a line that begins with shaft, input, gear, mesh or bearing"
   "shaft"                      => "line 11: expected: shaft NAME [on CARRIER] [copies N]"
   "gear a on middle 5"         => "line 11: expected: gear NAME on SHAFT teeth N [internal]"
   "mesh sun"                   => "line 11: expected: mesh GEAR GEAR"
@@ -86,4 +86,37 @@ test "gears that can't mesh are refused" {
     == "line 13: a and planet can't stay in contact, since they orbit on different carriers"
   expect refusal_with("shaft b on carrier copies 2\ngear a on b teeth 9\nmesh a planet")
     == "line 13: the copies of a and planet can't be paired evenly"
+}
+
+const sizes = "rollers 9 diameter 7.9 pitch 39 angle 15"
+
+test "a bearing sits in its shaft's carrier, unless it names another shaft" {
+  parsed = parse("""
+    {planetary}
+    bearing a on middle {sizes}
+    bearing b on planets {sizes}
+    bearing c on middle in carrier {sizes}
+    """)
+  expect parsed.bearings.map(bearing => (bearing.shaft, bearing.support))
+    == [(3, 0), (2, 1), (3, 1)]
+  expect parsed.bearings[0].geometry
+    == Geometry { rollers: 9, roller_diameter: 7.9, pitch_diameter: 39.0, contact_angle: 15.0 }
+}
+
+// Why a bearing is refused when one of its sizes is changed.
+fn bearing_refusal(from: Str, to: Str) -> Text {
+  refusal_with("bearing a on middle {sizes.replace(from, to)}").trim_prefix("line 11: ")
+}
+
+test "a bearing that can't exist is refused" {
+  expect bearing_refusal(" angle 15", "") == bearing_usage
+  expect bearing_refusal("rollers 9", "rollers 0") == "rollers must be at least 1"
+  expect bearing_refusal("7.9", "7,9") == "diameter must be a number"
+  expect bearing_refusal("39", each("0", "-39")) == "pitch must be finite and above 0"
+  expect bearing_refusal("7.9", each("39", "40", "1e-320")).starts_with("pitch must be larger")
+  expect bearing_refusal("15", each("-1", "91", "nan")) == "angle must be from 0 to 90 degrees"
+  expect refusal_with("bearing a on housing {sizes}")
+    == "line 11: a bearing's races can't both be on housing"
+  expect refusal_with("bearing a on middle {sizes}\nbearing a on carrier {sizes}")
+    == "line 12: there's already a bearing named a"
 }
