@@ -33,6 +33,11 @@ pub fn Speeds.ratio(self, shaft: ShaftId, frame: ShaftId = housing) -> Fraction 
   Fraction.of(@turns[shaft].sub(@turns[frame]), @turns[@input])
 }
 
+// How many times a second `shaft` turns, in either direction, as seen from `frame`.
+pub fn Speeds.hertz(self, shaft: ShaftId, frame: ShaftId, input_hertz: Fraction) -> Fraction {
+  @ratio(shaft, frame).abs().mul(input_hertz)
+}
+
 pub fn solve(train: Train) -> Speeds {
   // The input turns, and no mesh slips.
   claim if succeeds {

@@ -1,0 +1,71 @@
+import ./train_file
+
+// The signals whose line begins with `start`, with the input at 2 Hz.
+fn listed(text: Str, start: Str) -> List<Text> {
+  parsed = train_file.parse(text)
+  exact(parsed, speeds.solve(parsed), Fraction.whole(2))
+    .map(signal => "{signal.part}, {signal.cause}: {signal.hertz}")
+    .filter(line => line.starts_with(start))
+}
+
+// The sun turns at 10 Hz, which is 8 Hz against the carrier.
+const planetary = """
+  shaft carrier
+  shaft planets on carrier copies 3
+  shaft sun
+  input carrier
+  gear ring on housing teeth 80 internal
+  gear planet on planets teeth 30
+  gear sun on sun teeth 20
+  mesh ring planet
+  mesh planet sun
+  """
+
+test "a planetary stage has the textbook frequencies" {
+  expect listed(planetary, "") == [
+    "shaft carrier, rotation: 2",
+    "shaft planets, rotation: 16/3",
+    "shaft sun, rotation: 10",
+    "mesh ring with planet, meshing: 160",
+    "gear ring, tooth against planet: 6",
+    "gear planet, tooth against ring: 16/3",
+    "mesh planet with sun, meshing: 160",
+    "gear planet, tooth against sun: 16/3",
+    "gear sun, tooth against planet: 24",
+  ]
+}
+
+test "a gear that drives several fixed layshafts strikes each of them" {
+  star = """
+    shaft a
+    shaft lay copies 4
+    input a
+    gear big on a teeth 60
+    gear small on lay teeth 20
+    mesh big small
+    """
+  expect listed(star, "gear")
+    == ["gear big, tooth against small: 8", "gear small, tooth against big: 6"]
+}
+
+const sizes = "rollers 10 diameter 20 pitch 100 angle 0"
+
+test "a bearing's frequencies come from the C formulas" {
+  expect listed("{planetary}\nbearing b on sun {sizes}", "bearing") == [
+    "bearing b, cage (FTF): 4",
+    "bearing b, roller (BSF): 24",
+    "bearing b, outer race (BPFO): 40",
+    "bearing b, inner race (BPFI): 60",
+  ]
+}
+
+test "a bearing goes by the speed between its races" {
+  outer = "bearing b, outer race (BPFO)"
+  expect listed("{planetary}\nbearing b on planets {sizes}", outer) == ["{outer}: 64/3"]
+  expect listed("{planetary}\nbearing b on sun in carrier {sizes}", outer) == ["{outer}: 32"]
+}
+
+test "any bearing's frequencies can be made exact" (geometry: old_module.Geometry) {
+  bearing = Bearing { name: "b", shaft: 1, support: housing, geometry }
+  expect bearing_faults(bearing, Fraction.whole(1)).all(signal => signal.hertz.is_positive())
+}
