@@ -23,3 +23,6 @@ mesh middle-gear high-pinion
 bearing planet on planets rollers 17 diameter 38 pitch 262 angle 0
 bearing middle on middle rollers 19 diameter 27 pitch 211 angle 12
 bearing high on high rollers 14 diameter 28 pitch 155 angle 0
+
+# Which gears the old module's formulas are about.
+old-layout ring planet sun low-gear middle-pinion middle-gear high-pinion

@@ -1,5 +1,5 @@
 // A gear train: its shafts, the gears on them, and which gears are in contact.
-import ./old_module { Count, Geometry }
+import ./old_module { Count, Geometry, Teeth }
 
 // A position in a Train's shafts.
 pub type ShaftId = Size
@@ -19,11 +19,23 @@ pub data Mesh { first: Gear, second: Gear, frame: ShaftId }
 // One race turns with `shaft`, and the other with `support`.
 pub data Bearing { name: Text, shaft: ShaftId, support: ShaftId, geometry: Geometry }
 
+// Which gear plays each part in the one layout that the old module knows.
+pub data OldLayout {
+  ring: Gear,
+  planet: Gear,
+  sun: Gear,
+  low_gear: Gear,
+  middle_pinion: Gear,
+  middle_gear: Gear,
+  high_pinion: Gear,
+}
+
 pub data Train {
   shafts: List<Shaft>,
   input: ShaftId,
   meshes: List<Mesh>,
   bearings: List<Bearing> = [],
+  old_layout: OldLayout? = none,
 } where housing < input < shafts.size
 
 pub fn Mesh.name(self) -> Text { "{@first.name} with {@second.name}" }
@@ -56,4 +68,50 @@ pub fn mate_count(shafts: [Shaft], gear: Gear, mate: Gear, frame: ShaftId) -> In
 
 fn copies_in(shaft: Shaft, frame: ShaftId) -> Count {
   if shaft.carrier == frame { shaft.copies } else { 1 }
+}
+
+pub fn OldLayout.teeth(self) -> Teeth {
+  Teeth {
+    ring: @ring.teeth,
+    planet: @planet.teeth,
+    sun: @sun.teeth,
+    low_gear: @low_gear.teeth,
+    middle_pinion: @middle_pinion.teeth,
+    middle_gear: @middle_gear.teeth,
+    high_pinion: @high_pinion.teeth,
+  }
+}
+
+// Says how these gears differ from the old module's layout, or returns none if they have it.
+pub fn OldLayout.mismatch(self, shafts: [Shaft], input: ShaftId, meshes: [Mesh]) -> Text? {
+  if not @ring.is_internal or @ring.shaft != housing {
+    return "{@ring.name} isn't an internal gear on the housing"
+  }
+
+  if shafts[@planet.shaft].carrier != input { return "the input doesn't carry {@planet.name}" }
+  for (a, b) in [(@sun, @low_gear), (@middle_pinion, @middle_gear)] {
+    if a.shaft != b.shaft { return "{a.name} and {b.name} aren't on the same shaft" }
+  }
+
+  pairs = [
+    (@ring, @planet),
+    (@planet, @sun),
+    (@low_gear, @middle_pinion),
+    (@middle_gear, @high_pinion),
+  ]
+  for (a, b) in pairs {
+    if not meshes.any(mesh => mesh.joins(a, b)) { return "{a.name} and {b.name} don't mesh" }
+  }
+
+  if @sun.is_internal { return "{@sun.name} is internal" }
+  main_shafts = [input, @sun.shaft, @middle_pinion.shaft, @high_pinion.shaft]
+  if Set.of(main_shafts).size < main_shafts.size {
+    return "it needs four different shafts in a row"
+  }
+
+  for shaft in main_shafts {
+    if shafts[shaft].carrier != housing { return "{shafts[shaft].name} orbits" }
+  }
+
+  none
 }

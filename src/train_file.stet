@@ -1,7 +1,9 @@
 // Reads the file that declares a train. README.md describes the format.
 import ./lines { refuse }
 import ./old_module { Count, Degrees, Geometry, Length }
-import ./train { Bearing, Gear, Mesh, Shaft, ShaftId, Train, common_frame, housing, mate_count }
+import ./train {
+  Bearing, Gear, Mesh, OldLayout, Shaft, ShaftId, Train, common_frame, housing, mate_count,
+}
 
 const bearing_usage =
   "expected: bearing NAME on SHAFT [in SHAFT] rollers N diameter D pitch D angle A"
@@ -13,13 +15,25 @@ type Draft {
   gears: List<Gear> = [],
   meshes: List<Mesh> = [],
   bearings: List<Bearing> = [],
+  old_layout: OldLayout? = none,
 }
 
 pub fn parse(text: Str) -> Train {
   var draft = Draft {}
   lines.each_line(text, words => draft.declare(words))
   input = draft.input else refuse("no line says which shaft is the input")
-  Train { shafts: draft.shafts, input, meshes: draft.meshes, bearings: draft.bearings }
+  if draft.old_layout is some(layout)
+      and layout.mismatch(draft.shafts, input, draft.meshes) is some(why) {
+    refuse("the gears on the old-layout line don't have the old module's layout: {why}")
+  }
+
+  Train {
+    shafts: draft.shafts,
+    input,
+    meshes: draft.meshes,
+    bearings: draft.bearings,
+    old_layout: draft.old_layout,
+  }
 }
 
 fn Draft.declare(edit self, words: [Str]) {
@@ -46,7 +60,9 @@ fn Draft.declare(edit self, words: [Str]) {
     ["bearing", name, "on", shaft, ..] => @add_bearing(name, shaft, none, words[4..])
     ["bearing", ..] => refuse(bearing_usage)
 
-    else => refuse("expected a line that begins with shaft, input, gear, mesh or bearing")
+    ["old-layout", ..] => @set_old_layout(words[1..])
+
+    else => refuse("expected shaft, input, gear, mesh, bearing or old-layout")
   }
 }
 
@@ -126,6 +142,14 @@ fn read_length(what: Str, word: Str) -> Length {
 }
 
 fn as_degrees(word: Str) -> Degrees? { Degrees.of(try word.to_float()) }
+
+fn Draft.set_old_layout(edit self, names: [Str]) {
+  if @old_layout is not none { refuse("a train has only one old-layout") }
+  [ring, planet, sun, low_gear, middle_pinion, middle_gear, high_pinion] = names.map(
+    name => @gear(name)
+  ) else refuse("expected: old-layout RING PLANET SUN GEAR PINION GEAR PINION")
+  @old_layout = OldLayout { ring, planet, sun, low_gear, middle_pinion, middle_gear, high_pinion }
+}
 
 fn Draft.shaft(self, name: Str) -> ShaftId {
   @shafts.find_where(shaft => shaft.name == name)

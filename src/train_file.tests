@@ -58,7 +58,7 @@ test "a train needs an input" {
 }
 
 test refusal_with {
-  "belt a b"                   => "line 11: expected a line that begins with shaft, input, gear, mesh or bearing"
+  "belt a b"                   => "line 11: expected shaft, input, gear, mesh, bearing or old-layout"
   "shaft"                      => "line 11: expected: shaft NAME [on CARRIER] [copies N]"
   "gear a on middle 5"         => "line 11: expected: gear NAME on SHAFT teeth N [internal]"
   "mesh sun"                   => "line 11: expected: mesh GEAR GEAR"
@@ -119,4 +119,25 @@ test "a bearing that can't exist is refused" {
     == "line 11: a bearing's races can't both be on housing"
   expect refusal_with("bearing a on middle {sizes}\nbearing a on carrier {sizes}")
     == "line 12: there's already a bearing named a"
+}
+
+const turbine: Str = embed "../examples/turbine.train"
+
+// Why the example turbine is refused after a change.
+fn layout_refusal(from: Str, to: Str) -> Text {
+  _ = parse(turbine.replace(from, to)) catch e { return e.message.cut_last(':').1?.trim() else "" }
+  "accepted"
+}
+
+test layout_refusal {
+  "ring on housing", "ring on high"           => "ring isn't an internal gear on the housing"
+  "99 internal", "99"                         => "ring isn't an internal gear on the housing"
+  "input rotor", "input high"                 => "the input doesn't carry planet"
+  "sun on low", "sun on high"                 => "sun and low-gear aren't on the same shaft"
+  "mesh planet sun", ""                       => "planet and sun don't mesh"
+  "mesh planet sun", "mesh sun planet"        => "accepted"
+  "low teeth 21", "low teeth 98 internal"     => "sun is internal"
+  "high-pinion on high", "high-pinion on low" => "it needs four different shafts in a row"
+  "shaft high", "shaft high on low"           => "high orbits"
+  "old-layout ring", "old-layout"             => "old-layout RING PLANET SUN GEAR PINION GEAR PINION"
 }

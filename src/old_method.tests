@@ -1,0 +1,58 @@
+import ./speeds
+import ./train_file
+
+const turbine: Str = embed "../examples/turbine.train"
+
+fn both_methods(text: Str) -> (List<Signal>, List<Signal>) {
+  parsed = train_file.parse(text)
+  layout = parsed.old_layout else panic("the test declares one")
+  hertz = Fraction.whole(1)
+  (rounded(parsed, layout, hertz), signals.exact(parsed, speeds.solve(parsed), hertz))
+}
+
+test "the old method multiplies ratios that have been rounded" {
+  (old_signals, _) = both_methods(turbine)
+  expect old_signals[..5].map(signal => "{signal.part} {signal.hertz.to_fixed(3)}") == [
+    "shaft rotor 1.000",
+    "shaft planets 2.500",
+    "shaft low 5.700",
+    "shaft middle 20.520",
+    "shaft high 82.080",
+  ]
+}
+
+type Tenths = Int where 11 <= it <= 60
+type Planets = Int where 1 <= it <= 7
+
+// With ratios that are whole tenths, the fixed formulas in C are a reference for the solver.
+test "the methods agree on every signal if rounding changes no ratio" (
+  planet: Tenths,
+  sun: Tenths,
+  middle: Tenths,
+  high: Tenths,
+  planets: Planets,
+) {
+  text = turbine
+    .replace("copies 3", "copies {planets}")
+    .replace("housing teeth 99", "housing teeth {planet * sun}")
+    .replace("planets teeth 39", "planets teeth {10 * sun}")
+    .replace("low teeth 21\n", "low teeth {10 * planet}\n")
+    .replace("low teeth 82\n", "low teeth {2 * middle}\n")
+    .replace("middle teeth 23", "middle teeth 20")
+    .replace("middle teeth 88", "middle teeth {3 * high}")
+    .replace("high teeth 22", "high teeth 30")
+  (old_signals, exact_signals) = both_methods(text)
+  expect old_signals == exact_signals
+}
+
+test "the old method knows nothing of parts outside its layout" {
+  extended = """
+    {turbine}
+    shaft pump
+    gear pump on pump teeth 31
+    mesh middle-gear pump
+    bearing pump on pump rollers 9 diameter 8 pitch 39 angle 0
+    bearing pilot on low in rotor rollers 9 diameter 8 pitch 39 angle 0
+    """
+  expect both_methods(extended).0 == both_methods(turbine).0
+}
