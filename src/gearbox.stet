@@ -1,5 +1,8 @@
 // A declared train that has been solved.
 import ./lines { refuse }
+import ./measurements { Rpm }
+import ./old_method
+import ./signals { Signal }
 import ./speeds { Speeds, Unsolvable }
 import ./train { Train }
 import ./train_file
@@ -10,6 +13,15 @@ pub fn Gearbox.read(text: Str) -> Gearbox {
   train = train_file.parse(text)
   speeds = speeds.solve(train) catch problem { refuse(explain(train, problem)) }
   Gearbox { train, speeds }
+}
+
+pub fn Gearbox.exact_signals(self, rpm: Rpm) -> List<Signal> {
+  signals.exact(@train, @speeds, rpm.hertz)
+}
+
+// Returns none if the train doesn't have the old module's layout.
+pub fn Gearbox.old_signals(self, rpm: Rpm) -> List<Signal>? {
+  old_method.rounded(@train, try @train.old_layout, rpm.hertz)
 }
 
 fn explain(train: Train, problem: Unsolvable) -> Text {

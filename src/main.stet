@@ -3,13 +3,20 @@ import cli
 import io
 import system
 import ./gearbox { Gearbox }
+import ./measurements { Rpm }
 import ./report
 
 // Works out a gearbox's exact speed ratios, and which parts its vibration comes from.
 type Command =
-  | ratios(train: cli.File)  // print each shaft's exact speed ratio
+  | ratios(train: cli.File)                // print each shaft's exact speed ratio
+  | frequencies(train: cli.File, Running)  // print each part's frequencies by both methods
+
+data Running {
+  rpm: Rpm,  // the speed of the input shaft
+}
 
 Command is cli.Cli
+Running is cli.Cli { rpm as "--rpm N" }
 
 data Failure { exit_code: u8, message: Text }
 
@@ -30,6 +37,7 @@ fn read_gearbox(file: cli.File) -> Gearbox {
 fn run(command: Command) {
   output = match command {
     :ratios(train) => report.ratios(read_gearbox(train))
+    :frequencies(train, running) => report.frequencies(read_gearbox(train), running.rpm)
   }
 
   io.with_stdout(add => add(output)) catch e {

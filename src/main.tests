@@ -32,6 +32,47 @@ test "ratios prints exact fractions" with scenarios {
   })
 }
 
+// The line of the output that begins with `start`, with single spaces between its words.
+fn row(output: Str, start: Str) -> Text {
+  output.lines()
+    .filter(line => line.starts_with(start))
+    .map(line => line.words().list().join(" "))
+    .join("\n")
+}
+
+test "frequencies sets the two methods side by side" with scenarios {
+  with_tool(() => {
+    output = run_command("frequencies turbine --rpm 18").stdout
+    expect output.lines().size == 30
+    expect row(output, "part") == "part cause exact Hz old Hz old error"
+    expect row(output, "shaft high") == "shaft high rotation 24.4472 24.6240 0.72%"
+    expect row(output, "gear sun") == "gear sun tooth against planet 4.2429 4.2300 -0.30%"
+    expect row(output, "bearing high").lines()[2]
+      == "bearing high outer race (BPFO) 140.2165 141.2306 0.72%"
+  })
+}
+
+test "frequencies leaves out the old method where it doesn't apply" with scenarios {
+  with_tool(() => {
+    output = run_command("frequencies differential --rpm 18").stdout
+    expect row(output, "shaft output") == "shaft output rotation 2.3784"
+    expect output.ends_with(
+      "\nThe train has no old-layout line, so only the exact method applies.\n"
+    )
+
+    write_file("t", "{turbine}shaft pump\ngear pump on pump teeth 11\nmesh high-pinion pump\n")
+    expect row(run_command("frequencies t --rpm 18").stdout, "shaft pump")
+      == "shaft pump rotation 48.8944"
+  })
+}
+
+test "the speed has to be a number above 0" with scenarios {
+  with_tool(() => {
+    expect run_command("frequencies turbine --rpm={each("0", "-18", "fast", "1e999")}")
+      == stopped(2, "--rpm must be a number above 0 (see --help)")
+  })
+}
+
 test "a locked train is refused" with scenarios {
   with_tool(() => {
     write_file("t", "{turbine}mesh low-gear high-pinion\n")
