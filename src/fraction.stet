@@ -69,7 +69,12 @@ pub fn Fraction.of_float(number: F64) -> Fraction? {
 
 pub fn Fraction.is_zero(self) -> Bool { @numerator.is_zero() }
 pub fn Fraction.is_negative(self) -> Bool { @numerator.negative }
-pub fn Fraction.is_positive(self) -> Bool { not @is_negative() and not @is_zero() }
+
+pub fn Fraction.is_positive(self) -> Bool {
+  claim result == (@numerator.value() > 0)
+
+  not @is_negative() and not @is_zero()
+}
 
 pub fn Fraction.abs(self) -> Fraction { Fraction { ..self, numerator: @numerator.abs() } }
 
