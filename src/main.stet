@@ -3,20 +3,32 @@ import cli
 import io
 import system
 import ./gearbox { Gearbox }
-import ./measurements { Rpm }
+import ./matching { Criteria, Harmonic }
+import ./measurements { Peak, Rpm, WrittenTolerance }
 import ./report
 
 // Works out a gearbox's exact speed ratios, and which parts its vibration comes from.
 type Command =
-  | ratios(train: cli.File)                // print each shaft's exact speed ratio
+  | ratios(train: cli.File)  // print each shaft's exact speed ratio
   | frequencies(train: cli.File, Running)  // print each part's frequencies by both methods
+  | label(train: cli.File, peaks: cli.FileOrDash, Labeling)  // blame each peak by both methods
 
 data Running {
   rpm: Rpm,  // the speed of the input shaft
 }
 
+data Labeling {
+  rpm: Rpm,                     // the speed of the input shaft
+  tolerance: WrittenTolerance,  // how far off a peak a part may be, as in 0.5% or 0.1Hz
+  harmonics: Harmonic = 1,      // also try each frequency's multiples, up to N
+}
+
 Command is cli.Cli
 Running is cli.Cli { rpm as "--rpm N" }
+
+Labeling is cli.Cli {
+  rpm as "--rpm N", tolerance as "--tolerance T", harmonics as "--harmonics N"
+}
 
 data Failure { exit_code: u8, message: Text }
 
@@ -34,10 +46,26 @@ fn read_gearbox(file: cli.File) -> Gearbox {
   }
 }
 
+fn read_peaks(file: cli.FileOrDash) -> List<Peak> {
+  bytes = io.reader_or_stdin(file.path()).read_all() catch e {
+    fail Failure { exit_code: unreadable, message: "{e}" }
+  }
+
+  text = bytes.utf8()
+    else fail Failure { exit_code: unreadable, message: "{file.text()}: it isn't UTF-8" }
+  measurements.read_peaks(text) catch e {
+    fail Failure { exit_code: refused, message: "{file.text()}: {e.message}" }
+  }
+}
+
 fn run(command: Command) {
   output = match command {
     :ratios(train) => report.ratios(read_gearbox(train))
     :frequencies(train, running) => report.frequencies(read_gearbox(train), running.rpm)
+    :label(train, peaks, labeling) => {
+      criteria = Criteria { tolerance: labeling.tolerance.value, harmonics: labeling.harmonics }
+      report.labels(read_gearbox(train), labeling.rpm, read_peaks(peaks), criteria)
+    }
   }
 
   io.with_stdout(add => add(output)) catch e {

@@ -2,11 +2,13 @@
 import server/scenarios { CommandResult, run_command, start_command, write_file }
 
 const turbine: Str = embed "../examples/turbine.train"
+const turbine_peaks: Str = embed "../examples/turbine.peaks"
 const differential: Str = embed "../examples/differential.train"
 
 fn with_tool(scene: fn()) {
   scenarios.run(main, autostart: false, () => {
     write_file("turbine", turbine)
+    write_file("peaks", turbine_peaks)
     write_file("differential", differential)
     scene()
   })
@@ -70,6 +72,100 @@ test "the speed has to be a number above 0" with scenarios {
   with_tool(() => {
     expect run_command("frequencies turbine --rpm={each("0", "-18", "fast", "1e999")}")
       == stopped(2, "--rpm must be a number above 0 (see --help)")
+  })
+}
+
+test "label reports the peaks that are changed or ambiguous" with scenarios {
+  with_tool(() => {
+    expect run_command("label turbine peaks --rpm 18 --tolerance 0.25%") == printed("""
+      4.24 Hz: identified
+        old    gear sun  tooth against planet  4.2300 Hz
+        exact  gear sun  tooth against planet  4.2429 Hz
+
+      65.4 Hz: changed, ambiguous by the exact method
+        old    nothing fits
+        exact  bearing middle  inner race (BPFI)  65.3295 Hz
+        exact  bearing high    roller (BSF)       65.4582 Hz
+
+      77 Hz: unidentified
+        old    nothing fits
+        exact  nothing fits
+
+      140.2 Hz: changed
+        old    mesh low-gear with middle-pinion  meshing            140.2200 Hz
+        exact  bearing high                      outer race (BPFO)  140.2165 Hz
+
+      537.8 Hz: changed
+        old    nothing fits
+        exact  mesh middle-gear with high-pinion  meshing  537.8385 Hz
+
+      5 peaks: 3 changed, 1 ambiguous, 1 unidentified
+      """)
+  })
+}
+
+test "another layout is labeled by the exact method alone" with scenarios {
+  with_tool(() => {
+    command = "label differential - --rpm 18 --tolerance 0.05Hz --harmonics 2"
+    expect run_command(command, input: "87.3") == printed("""
+      87.3 Hz: ambiguous by the exact method
+        exact  mesh ring with planet  2 x meshing  87.2910 Hz
+        exact  mesh planet with sun   2 x meshing  87.2910 Hz
+
+      1 peak: 1 ambiguous, 0 unidentified
+      The train has no old-layout line, so only the exact method applies.
+      """)
+  })
+}
+
+fn label_turbine(peaks: Str, tolerance: Str = "1%") -> CommandResult {
+  run_command("label turbine - --rpm 18 --tolerance={tolerance}", input: peaks)
+}
+
+test "a verdict says which method is ambiguous" with scenarios {
+  with_tool(() => {
+    expect label_turbine("29.7").stdout.lines()[0] == "29.7 Hz: ambiguous by both methods"
+    expect label_turbine("24.624", "0Hz").stdout.lines()[0]
+      == "24.624 Hz: changed, ambiguous by the old method"
+  })
+}
+
+test "rounding in C changes nothing at the edge of the tolerance" with scenarios {
+  with_tool(() => {
+    // Both methods put the ring's tooth at 0.9 Hz, which no float can hold.
+    output = label_turbine("0.89\n0.91\n0.9100000000000000001", "0.01Hz").stdout
+    expect output.ends_with("\n3 peaks: 0 changed, 0 ambiguous, 1 unidentified\n")
+  })
+}
+
+test "peaks keep their order and their repeats, and there may be none" with scenarios {
+  with_tool(() => {
+    expect row(label_turbine("78\n7.7e1\n78").stdout, "7").lines()
+      == ["78 Hz: unidentified", "7.7e1 Hz: unidentified", "78 Hz: unidentified"]
+    expect label_turbine("# none\n") == printed("0 peaks: 0 changed, 0 ambiguous, 0 unidentified")
+  })
+}
+
+test "a peak or a tolerance that could be misread is refused" with scenarios {
+  with_tool(() => {
+    expect label_turbine("5\n1 234") == stopped(1, "-: line 2: expected one frequency on each line")
+    for peak in ["12,5", "0", "-3", "nan", "5Hz"] {
+      expect label_turbine(peak)
+        == stopped(1, "-: line 1: a peak must be a number of hertz above 0")
+    }
+
+    for tolerance in ["1", "-1%", "%", "1%Hz"] {
+      expect label_turbine("5", tolerance) == stopped(
+        2,
+        "--tolerance must be 0 or more, with a unit, as in 0.5% or 0.1Hz (see --help)",
+      )
+    }
+
+    write_file("binary", [0xff])
+    expect run_command("label turbine binary --rpm 18 --tolerance 1%")
+      == stopped(2, "binary: it isn't UTF-8")
+    expect run_command("label turbine x --rpm 18 --tolerance 1%")
+      == stopped(2, "\"x\": no such file or folder")
   })
 }
 

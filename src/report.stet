@@ -2,7 +2,9 @@
 import unicode
 import ./fraction { Fraction }
 import ./gearbox { Gearbox }
-import ./measurements { Rpm }
+import ./label { Finding, Label }
+import ./matching { Criteria }
+import ./measurements { Peak, Rpm }
 import ./train { housing }
 
 const places = 4
@@ -45,4 +47,54 @@ pub fn frequencies(gearbox: Gearbox, rpm: Rpm) -> Text {
 
 fn percent_error(estimate: Fraction, exact: Fraction) -> Text {
   "{estimate.sub(exact).div(exact).mul(Fraction.whole(100)).to_fixed(2)}%"
+}
+
+pub fn labels(gearbox: Gearbox, rpm: Rpm, peaks: [Peak], criteria: Criteria) -> Text {
+  exact_signals = gearbox.exact_signals(rpm)
+  old_signals = gearbox.old_signals(rpm)
+  var output = "", changed = 0, ambiguous = 0, unidentified = 0
+  for peak in peaks {
+    label = Label.of(peak.hertz, exact_signals, old_signals, criteria)
+    if label.is_changed { changed += 1 }
+    if label.is_ambiguous() { ambiguous += 1 }
+    if label.is_unidentified() { unidentified += 1 }
+    output.add("{peak.written} Hz: {verdict(label)}\n{findings(label)}\n")
+  }
+
+  changes = if old_signals is none { "" } else { "{changed} changed, " }
+  total = peaks.size.with_noun("peak", "peaks")
+  output.add("{total}: {changes}{ambiguous} ambiguous, {unidentified} unidentified\n")
+  if old_signals is none { output.add(no_old_method) }
+  output
+}
+
+fn verdict(label: Label) -> Text {
+  var words = List<Text>()
+  if label.is_changed { words.push("changed") }
+  match (label.by_old?.is_ambiguous == true, label.by_exact.is_ambiguous) {
+    (true, true) => words.push("ambiguous by both methods")
+    (true, false) => words.push("ambiguous by the old method")
+    (false, true) => words.push("ambiguous by the exact method")
+    (false, false) => {}
+  }
+
+  if label.is_unidentified() { words.push("unidentified") }
+  if words.is_empty() { "identified" } else { words.join(", ") }
+}
+
+fn findings(label: Label) -> Text {
+  var rows = List<List<Text>>()
+  if label.by_old is some(by_old) { rows.append(finding_rows("  old", by_old)) }
+  rows.append(finding_rows("  exact", label.by_exact))
+  unicode.format_table(rows, [:left, :left, :left, :right])
+}
+
+fn finding_rows(method: Str, finding: Finding) -> List<List<Text>> {
+  if finding.matches.is_empty() { return [[method, "nothing fits"]] }
+  finding.matches.map(found => {
+    signal = found.signal
+    cause = if found.harmonic == 1 { signal.cause } else { "{found.harmonic} x {signal.cause}" }
+    hertz = signal.hertz.mul(Fraction.whole(found.harmonic))
+    [method, "{signal.part}", cause, "{hertz.to_fixed(places)} Hz"]
+  })
 }
