@@ -109,6 +109,7 @@ fn bearing_refusal(from: Str, to: Str) -> Text {
 }
 
 test "a bearing that can't exist is refused" {
+  expect refusal_with("bearing a") == "line 11: {bearing_usage}"
   expect bearing_refusal(" angle 15", "") == bearing_usage
   expect bearing_refusal("rollers 9", "rollers 0") == "rollers must be at least 1"
   expect bearing_refusal("7.9", "7,9") == "diameter must be a number"
@@ -139,5 +140,6 @@ test layout_refusal {
   "low teeth 21", "low teeth 98 internal"     => "sun is internal"
   "high-pinion on high", "high-pinion on low" => "it needs four different shafts in a row"
   "shaft high", "shaft high on low"           => "high orbits"
+  "pinion middle-gear high-pinion", "pinion middle-gear high-pinion\nold-layout" => "a train has only one old-layout"
   "old-layout ring", "old-layout"             => "old-layout RING PLANET SUN GEAR PINION GEAR PINION"
 }

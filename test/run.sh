@@ -22,6 +22,20 @@ expect_text() {
 expect_exit 0 "$PROGRAM" ratios "$examples/turbine.train"
 expect_text out 13120/161
 
+# This one calls the C module.
+expect_exit 0 "$PROGRAM" label "$examples/turbine.train" - --rpm 18 --tolerance 0.25% \
+  < "$examples/turbine.peaks"
+expect_text out '5 peaks: 3 changed, 1 ambiguous, 1 unidentified'
+
+{ cat "$examples/turbine.train"; echo 'mesh low-gear high-pinion'; } > locked
+expect_exit 1 "$PROGRAM" ratios locked
+expect_text err 'the train is locked'
+
+if [ -w /dev/full ]; then
+  expect_exit 3 sh -c '"$0" ratios "$1" > /dev/full' "$PROGRAM" "$examples/turbine.train"
+  expect_text err 'the output is incomplete'
+fi
+
 expect_exit 2 "$PROGRAM" ratios missing
 expect_text err 'no such file or folder'
 

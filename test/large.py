@@ -1,0 +1,48 @@
+#!/usr/bin/env python3
+"""Runs each command on far more than a real gearbox has, and checks the ratios with Python's."""
+import os
+import random
+import subprocess
+from fractions import Fraction
+from pathlib import Path
+
+STAGES = 500
+PEAKS = 100_000
+
+
+def run(*arguments):
+    command = [os.environ["PROGRAM"], *arguments]
+    return subprocess.run(command, check=True, capture_output=True, text=True).stdout.splitlines()
+
+
+# A chain of planetary stages, in which each sun is the next stage's carrier.
+random.seed(1)
+declarations, meshes, expected = ["shaft s0", "input s0"], [], [Fraction(1)]
+for i in range(STAGES):
+    sun, planet = random.randint(17, 60), random.randint(17, 60)
+    ring = sun + 2 * planet
+    declarations += [
+        f"shaft p{i} on s{i} copies 3",
+        f"shaft s{i + 1}",
+        f"gear ring{i} on housing teeth {ring} internal",
+        f"gear planet{i} on p{i} teeth {planet}",
+        f"gear sun{i} on s{i + 1} teeth {sun}",
+        f"bearing b{i} on p{i} rollers 9 diameter 8 pitch 39 angle 0",
+    ]
+    meshes += [f"mesh ring{i} planet{i}", f"mesh planet{i} sun{i}"]
+    expected.append(expected[-1] * (1 + Fraction(ring, sun)))
+random.shuffle(meshes)
+Path("chain").write_text("\n".join(declarations + meshes))
+
+rows = [line.split() for line in run("ratios", "chain")[1:]]
+assert [row[2] for row in rows if row[0].startswith("s")] == [str(ratio) for ratio in expected]
+
+# Each stage has two shafts, two meshes with three signals each, and a bearing with four.
+listed = run("frequencies", "chain", "--rpm", "18")
+assert listed.index("") == 2 + 12 * STAGES
+
+Path("peaks").write_text("".join(f"{i}e-2\n" for i in range(1, PEAKS + 1)))
+turbine = Path(__file__).parent.parent / "examples" / "turbine.train"
+labels = run("label", turbine, "peaks", "--rpm", "18", "--tolerance", "1%", "--harmonics", "5")
+assert sum(" Hz: " in line for line in labels) == PEAKS
+assert labels[-1].startswith("100,000 peaks: ")
