@@ -111,6 +111,7 @@ pub fn OldLayout.mismatch(self, shafts: [Shaft], input: ShaftId, meshes: [Mesh])
 
   for shaft in main_shafts {
     if shafts[shaft].carrier != housing { return "{shafts[shaft].name} orbits" }
+    if shafts[shaft].copies > 1 { return "{shafts[shaft].name} has copies" }
   }
 
   none

@@ -130,6 +130,13 @@ fn layout_refusal(from: Str, to: Str) -> Text {
   "accepted"
 }
 
+// The old module counts the planets, and takes there to be one of every other shaft.
+test "only the planets of an old layout can have copies" {
+  shaft = each("rotor", "low", "middle", "high")
+  expect layout_refusal("shaft {shaft}\n", "shaft {shaft} copies 2\n") == "{shaft} has copies"
+  expect layout_refusal("shaft {shaft}\n", "shaft {shaft} copies 1\n") == "accepted"
+}
+
 test layout_refusal {
   "ring on housing", "ring on high"           => "ring isn't an internal gear on the housing"
   "99 internal", "99"                         => "ring isn't an internal gear on the housing"
