@@ -48,9 +48,9 @@ pub fn rounded(train: Train, layout: OldLayout, input_hertz: Fraction) -> List<S
   }
 
   for bearing in train.bearings {
-    // The module has no speed for a bearing between two shafts.
-    if bearing.support != train.shafts[bearing.shaft].carrier { continue }
-    order = shaft_orders.get(bearing.shaft) else continue
+    // The module only has each shaft's speed against its own carrier.
+    shaft = bearing.carried_shaft(train.shafts) else continue
+    order = shaft_orders.get(shaft) else continue
     found.append(bearing_faults(bearing, scaled(order, input_hertz)))
   }
 

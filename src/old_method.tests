@@ -56,3 +56,22 @@ test "the old method knows nothing of parts outside its layout" {
     """
   expect both_methods(extended).0 == both_methods(turbine).0
 }
+
+const sizes = "rollers 9 diameter 8 pitch 39 angle 0"
+
+test "it doesn't matter which of a bearing's races is named first" {
+  (shaft, carrier) = each(("high", "housing"), ("rotor", "housing"), ("planets", "rotor"))
+  usual = both_methods("{turbine}bearing b on {shaft} {sizes}")
+  expect usual.0.count(signal => signal.part.name == "b") == 4
+  expect both_methods("{turbine}bearing b on {shaft} in {carrier} {sizes}") == usual
+  expect both_methods("{turbine}bearing b on {carrier} in {shaft} {sizes}") == usual
+}
+
+test "a bearing that the old method doesn't know takes nothing from those after it" {
+  pump = "{turbine}shaft pump\ngear pump on pump teeth 31\nmesh middle-gear pump\n"
+  unknown = each("low in rotor", "rotor in low", "planets in housing", "pump", "housing in pump")
+  last = "bearing last on low {sizes}"
+  (old_signals, _) = both_methods("{pump}bearing unknown on {unknown} {sizes}\n{last}")
+  expect old_signals.count(signal => signal.part.name == "last") == 4
+  expect old_signals == both_methods("{turbine}{last}").0
+}
