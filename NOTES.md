@@ -1,7 +1,7 @@
 # Notes
 
 ## Open questions
-- **What did the old module round, and for which layout?** SPEC.md doesn't say. Here it knows one planetary stage with a fixed ring, followed by two parallel stages, and it rounds each ratio to one decimal place, as a nameplate does. It can't describe any other train, so such a train is labeled by the exact method alone.
+- **What did the old module round, and for which layout?** SPEC.md doesn't say. Here it knows one planetary stage with a fixed ring, followed by two parallel stages, and it rounds each ratio to one decimal place, as a nameplate does. A tie goes up, so 85/20 is 4.3. It can't describe any other train, so such a train is labeled by the exact method alone.
 - **Is a train locked if only a side branch can't move?** Here "locked" means that the input shaft can't turn. Another shaft that the gears hold still is accepted, with a ratio of 0.
 - **What is the tolerance measured against?** Here it's a percentage of the measured peak, or a number of hertz. A frequency exactly at the limit fits.
 - **Has an identification changed if the part is the same, and only the fault differs?** Here it hasn't, since the same part would be replaced. Both faults are still printed.

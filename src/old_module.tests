@@ -61,3 +61,47 @@ test "the gearbox's ratios are rounded to one place" {
 test "any tooth counts give orders that are finite" (teeth: Teeth, planets: Count) {
   expect OldModule.gearbox(teeth, planets).high_mesh.is_finite()
 }
+
+test "a ratio that's a tie is rounded up" {
+  // These are 4.25, 6.25, 1.25 and 0.05. Rounding to even would take each of them down.
+  teeth = Teeth {
+    ring: 425,
+    planet: 100,
+    sun: 68,
+    low_gear: 25,
+    middle_pinion: 20,
+    middle_gear: 1,
+    high_pinion: 20,
+  }
+
+  orders = OldModule.gearbox(teeth, 3)
+  expect is_near(orders.planet_spin, 4.3) and is_near(orders.low_shaft, 7.3)
+  expect is_near(orders.middle_shaft, 7.3 * 1.3) and is_near(orders.high_shaft, 7.3 * 1.3 * 0.1)
+}
+
+// A ratio as the nameplate has it, rounded with integers alone.
+fn nameplate(driver: Int, driven: Int) -> F64 { F64((20 * driver + driven) / (2 * driven)) / 10.0 }
+
+test "ratios of up to 200 teeth are rounded as integers would round them" {
+  for driver in 1..=200 {
+    for driven in 1..=50 {
+      // Each stage has a different ratio, so that a mix-up between them shows.
+      teeth = Teeth {
+        ring: driver,
+        planet: driven,
+        sun: driven + 50,
+        low_gear: 201 - driver,
+        middle_pinion: driven + 100,
+        middle_gear: driver,
+        high_pinion: driven + 150,
+      }
+
+      orders = OldModule.gearbox(teeth, 3)
+      low = 1.0 + nameplate(teeth.ring, teeth.sun)
+      middle = low * nameplate(teeth.low_gear, teeth.middle_pinion)
+      expect is_near(orders.planet_spin, nameplate(teeth.ring, teeth.planet))
+      expect is_near(orders.low_shaft, low) and is_near(orders.middle_shaft, middle)
+      expect is_near(orders.high_shaft, middle * nameplate(teeth.middle_gear, teeth.high_pinion))
+    }
+  }
+}
