@@ -19,7 +19,7 @@
 ## Other rules
 - The parts are shafts, gears, meshes and bearings. So some peaks are always ambiguous: a gear on a fixed axis has its tooth fault at its shaft's speed, and a planet's two meshes share a frequency.
 - An orbiting shaft's rotation is measured against its carrier. Sidebands aren't looked for.
-- A gear that meshes with a planet, and isn't on the same carrier, is taken to share that carrier's axis.
+- A gear that meshes with a planet, and isn't on the same carrier, is taken to share that carrier's axis. So there's one of it in that mesh, even if its shaft has copies.
 - A mesh is refused if both gears are on one shaft or both are internal, if an internal gear has no more teeth than its mate, if the gears orbit on unrelated carriers, or if neither one's copies are a multiple of the other's. Whether the gears would physically fit isn't checked further.
 - An `old-layout` line whose gears don't have that layout is refused, which includes copies of any of its shafts but the planets. The old method has no frequency for a part outside the layout, or for a bearing between two shafts of which neither carries the other, so a peak that fits one is changed.
 - A bearing `on A in B` is the same as one `on B in A`, by both methods.

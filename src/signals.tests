@@ -48,6 +48,11 @@ test "a gear that drives several fixed layshafts strikes each of them" {
     == ["gear big, tooth against small: 8", "gear small, tooth against big: 6"]
 }
 
+test "a sun has its planets to itself, whatever copies its shaft has" {
+  copied = planetary.replace("shaft sun", "shaft sun copies {each(2, 3, 6)}")
+  expect listed(copied, "") == listed(planetary, "")
+}
+
 const sizes = "rollers 10 diameter 20 pitch 100 angle 0"
 
 test "a bearing's frequencies come from the C formulas" {

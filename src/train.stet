@@ -1,4 +1,5 @@
 // A gear train: its shafts, the gears on them, and which gears are in contact.
+import ./axes { are_in_order, carrier_of, contacts_of_each, gear_count, holds_axes }
 import ./old_module { Count, Geometry, Teeth }
 
 // A position in a Train's shafts.
@@ -55,6 +56,21 @@ pub fn Bearing.carried_shaft(self, shafts: [Shaft]) -> ShaftId? {
 // Finds the shaft from which the axes of both `a` and `b` stand still. If there's none, gears on
 // them can't stay in contact.
 pub fn common_frame(shafts: [Shaft], a: ShaftId, b: ShaftId) -> ShaftId? {
+  proved require are_in_order(shafts)
+
+  // It finds such a shaft if there is one, and there's never a second to choose from.
+  claim every frame: ShaftId { (result == frame) == holds_axes(shafts, frame, a, b) }
+
+  // Fixed axes are seen from the housing, and a gear that orbits never is.
+  claim (result == housing)
+    == (carrier_of(shafts, a) == housing and carrier_of(shafts, b) == housing)
+
+  // A planet that meshes with a gear on a fixed axis is seen from its own carrier, in either order.
+  claim if result is some(frame) {
+    (if carrier_of(shafts, b) == housing { frame == carrier_of(shafts, a) })
+      and if carrier_of(shafts, a) == housing { frame == carrier_of(shafts, b) }
+  }
+
   if stands_still_in(shafts, b, shafts[a].carrier) { return shafts[a].carrier }
   if stands_still_in(shafts, a, shafts[b].carrier) { return shafts[b].carrier }
   none
@@ -69,6 +85,16 @@ fn stands_still_in(shafts: [Shaft], shaft: ShaftId, frame: ShaftId) -> Bool {
 // How many copies of `mate` each `gear` touches, or none if they can't be shared out evenly. With
 // three planets, a sun touches three, and each planet touches one sun.
 pub fn mate_count(shafts: [Shaft], gear: Gear, mate: Gear, frame: ShaftId) -> Int? {
+  spec counts = (gear_count(shafts, gear, frame), gear_count(shafts, mate, frame))
+  claim (result is not none) == (counts.0 % counts.1 == 0 or counts.1 % counts.0 == 0)
+  claim if result is some(count) { count == contacts_of_each(shafts, gear, mate, frame) }
+
+  // A planet has one sun or ring, and that touches every planet, whatever copies its own shaft has.
+  claim if carrier_of(shafts, mate.shaft) != frame { result == 1 }
+  claim if carrier_of(shafts, gear.shaft) != frame and carrier_of(shafts, mate.shaft) == frame {
+    result == shafts[mate.shaft].copies
+  }
+
   own = copies_in(shafts[gear.shaft], frame)
   others = copies_in(shafts[mate.shaft], frame)
   if others % own == 0 { others / own } else if own % others == 0 { 1 } else { none }

@@ -1,4 +1,5 @@
 // Reads the file that declares a train. README.md describes the format.
+import ./axes { are_in_order, has_right_frame }
 import ./lines { refuse }
 import ./old_module { Count, Degrees, Geometry, Length }
 import ./train {
@@ -17,8 +18,14 @@ type Draft {
   bearings: List<Bearing> = [],
   old_layout: OldLayout? = none,
 }
+  claim are_in_order(@shafts)
+  claim every mesh in @meshes { has_right_frame(@shafts, mesh) }
 
 pub fn parse(text: Str) -> Train {
+  claim if succeeds {
+    every mesh in result.meshes { has_right_frame(result.shafts, mesh) }
+  }
+
   var draft = Draft {}
   lines.each_line(text, words => draft.declare(words))
   input = draft.input else refuse("no line says which shaft is the input")
@@ -86,6 +93,16 @@ fn Draft.add_gear(edit self, name: Str, shaft: Str, teeth: Str, is_internal: Boo
 }
 
 fn Draft.add_mesh(edit self, first_name: Str, second_name: Str) {
+  // A mesh line is never ignored, and it's between the two gears that it names.
+  claim if succeeds {
+    @meshes.last() is some(mesh)
+      and @meshes == old @meshes + [mesh]
+      and mesh.first.name == first_name
+      and mesh.second.name == second_name
+      and @gears.has(mesh.first)
+      and @gears.has(mesh.second)
+  }
+
   first = @gear(first_name)
   second = @gear(second_name)
   both = "{first.name} and {second.name}"
