@@ -1,6 +1,8 @@
 // A declared train that has been solved.
+import ./axes { has_right_frame }
 import ./lines { refuse }
 import ./measurements { Rpm }
+import ./motion { is_locked, is_undetermined }
 import ./old_method
 import ./signals { Signal }
 import ./speeds { Speeds, Unsolvable }
@@ -8,8 +10,21 @@ import ./train { Train }
 import ./train_file
 
 pub type Gearbox { pub readonly train: Train, pub readonly speeds: Speeds }
+  // Every report is made from a Gearbox, so none can have speeds that break these rules.
+  claim every mesh in @train.meshes { has_right_frame(@train.shafts, mesh) }
+  claim @speeds.input == @train.input and @speeds.motion().is_possible(@train)
+  claim turns_in_one_way(@train)
+
+spec fn turns_in_one_way(train: Train) -> Bool {
+  not is_locked(train) and every shaft in 0..train.shafts.size { not is_undetermined(train, shaft) }
+}
 
 pub fn Gearbox.read(text: Str) -> Gearbox {
+  // Once a file has been parsed, there's no other reason to refuse it.
+  claim if train_file.parse(text) returns declared {
+    succeeds == turns_in_one_way(declared) and if succeeds { identical(result.train, declared) }
+  }
+
   train = train_file.parse(text)
   speeds = speeds.solve(train) catch problem { refuse(explain(train, problem)) }
   Gearbox { train, speeds }

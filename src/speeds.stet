@@ -13,7 +13,7 @@ import ./motion {
 import ./train { Gear, Mesh, ShaftId, Train, housing }
 
 // How far each shaft turns in the same time.
-pub type Speeds { turns: List<Integer>, input: ShaftId }
+pub type Speeds { turns: List<Integer>, pub readonly input: ShaftId }
 
 pub type Unsolvable =
   | locked(Mesh)                 // The input can't turn once this mesh is added.
