@@ -21,6 +21,13 @@ pub spec fn Fraction.is_quotient(self, above: Int, below: Int) -> Bool {
   @numerator.value() * below == above * @denominator.value()
 }
 
+pub spec fn Fraction.is_product(self, a: Fraction, b: Fraction) -> Bool {
+  @is_quotient(
+    a.numerator.value() * b.numerator.value(),
+    a.denominator.value() * b.denominator.value(),
+  )
+}
+
 // Divides by a number that's known to be a factor.
 pub fn divide_exactly(number: Integer, factor: Integer) -> Integer {
   claim factor.value() != 0 and result.value() * factor.value() == number.value()
@@ -79,7 +86,15 @@ pub fn Fraction.is_positive(self) -> Bool {
 pub fn Fraction.abs(self) -> Fraction { Fraction { ..self, numerator: @numerator.abs() } }
 
 pub fn Fraction.mul(self, other: Fraction) -> Fraction {
+  claim result.is_product(self, other)
+
   Fraction.of(@numerator.mul(other.numerator), @denominator.mul(other.denominator))
+}
+
+pub fn Fraction.times(self, count: Int) -> Fraction {
+  claim result.is_quotient(@numerator.value() * count, @denominator.value())
+
+  Fraction.of(@numerator.mul_int(count), @denominator)
 }
 
 pub fn Fraction.div(self, other: Fraction) -> Fraction {

@@ -13,6 +13,7 @@ test "a fraction is in lowest terms, with its sign on top" {
 test "arithmetic follows the school rules" (a: i16, b: Divisor, c: Divisor, d: Divisor) {
   (left, right) = (ratio(a, b), ratio(c, d))
   expect left.mul(right) == ratio(Int(a) * c, Int(b) * d)
+  expect left.times(c) == ratio(Int(a) * c, b)
   expect left.div(right) == ratio(Int(a) * d, Int(b) * c)
   expect left.sub(right) == ratio(Int(a) * d - Int(c) * b, Int(b) * d)
   expect left.abs() == ratio(Int(a).abs(), Int(b).abs())

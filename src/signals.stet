@@ -1,8 +1,12 @@
 // The frequencies at which each part vibrates when it's worn.
+part expected_signals
+
+import ./axes { contacts_of_each }
 import ./fraction { Fraction }
 import ./old_module { OldModule, Order }
+import ./rates { Rate, rate_of_multiple, turns }
 import ./speeds { Speeds }
-import ./train { Bearing, Gear, Mesh, Shaft, Train, housing, mate_count }
+import ./train { Bearing, Gear, Mesh, Shaft, ShaftId, Train, housing, mate_count }
 
 pub type Kind = shaft | gear | mesh | bearing
 
@@ -16,8 +20,27 @@ pub Part is Shown {
 // One part can have several signals, such as a bearing's inner race and its outer race.
 pub data Signal { part: Part, cause: Text, hertz: Fraction }
 
+// A solved train, with its input turning `input_hertz` times a second.
+pub data Running { shafts: [Shaft], speeds: read Speeds, input_hertz: read Fraction }
+
 // Every part's signals, when the input shaft turns `input_hertz` times a second.
 pub fn exact(train: Train, speeds: Speeds, input_hertz: Fraction) -> List<Signal> {
+  // No part is left out, and each has the frequencies that its speed gives it.
+  spec expected = Running { shafts: train.shafts, speeds, input_hertz }
+  claim every id in 1..train.shafts.size {
+    any signal in result { expected.is_rotation(signal, id) }
+  }
+
+  claim every mesh in train.meshes { expected.has_all_of(result, mesh) }
+
+  // There are no others.
+  claim every signal in result {
+    (any id in 1..train.shafts.size { expected.is_rotation(signal, id) })
+      or (any mesh in train.meshes { expected.is_from(signal, mesh) })
+      or signal.part.kind is :bearing
+  }
+
+  running = Running { shafts: train.shafts, speeds, input_hertz }
   var found = List<Signal>()
   for id, shaft in train.shafts {
     if id == housing { continue }
@@ -25,13 +48,9 @@ pub fn exact(train: Train, speeds: Speeds, input_hertz: Fraction) -> List<Signal
   }
 
   for mesh in train.meshes {
-    first_hertz = speeds.hertz(mesh.first.shaft, mesh.frame, input_hertz)
-    found.push(meshing(mesh, first_hertz.mul(Fraction.whole(mesh.first.teeth))))
-    for (gear, mate) in [(mesh.first, mesh.second), (mesh.second, mesh.first)] {
-      mates = mate_count(train.shafts, gear, mate, mesh.frame) else panic("the file was checked")
-      turning = speeds.hertz(gear.shaft, mesh.frame, input_hertz)
-      found.push(tooth(gear, mate, turning.mul(Fraction.whole(mates))))
-    }
+    found.push(running.meshing(mesh))
+    found.push(running.tooth(mesh.first, mesh.second, mesh.frame))
+    found.push(running.tooth(mesh.second, mesh.first, mesh.frame))
   }
 
   for bearing in train.bearings {
@@ -39,6 +58,29 @@ pub fn exact(train: Train, speeds: Speeds, input_hertz: Fraction) -> List<Signal
   }
 
   found
+}
+
+fn Running.meshing(self, mesh: Mesh) -> Signal {
+  claim @is_meshing(result, mesh)
+
+  meshing(mesh, @hertz(mesh.first.teeth, mesh.first.shaft, mesh.frame))
+}
+
+fn Running.tooth(self, gear: Gear, mate: Gear, frame: ShaftId) -> Signal {
+  claim @is_tooth(result, gear, mate, frame)
+
+  mates = mate_count(@shafts, gear, mate, frame) else panic("the file was checked")
+  tooth(gear, mate, @hertz(mates, gear.shaft, frame))
+}
+
+// The frequency of something that happens `count` times in each turn of `shaft` against `frame`.
+fn Running.hertz(self, count: Int, shaft: ShaftId, frame: ShaftId) -> Fraction {
+  claim @rate(shaft, frame).times(count).equals(result)
+
+  turning = @speeds.hertz(shaft, frame, @input_hertz)
+  hertz = turning.times(count)
+  proof rate_of_multiple(@rate(shaft, frame), turning, count, hertz)
+  hertz
 }
 
 pub fn rotation(shaft: Shaft, take hertz: Fraction) -> Signal {

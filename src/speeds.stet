@@ -10,6 +10,7 @@ import ./fraction { Fraction, divide_exactly }
 import ./motion {
   Motion, is_locked, is_undetermined, mix, mix_satisfies, slip_is_linear, slip_of_mix, speed_of_mix,
 }
+import ./rates { rate_of_product }
 import ./train { Gear, Mesh, ShaftId, Train, housing }
 
 // How far each shaft turns in the same time.
@@ -35,7 +36,13 @@ pub fn Speeds.ratio(self, shaft: ShaftId, frame: ShaftId = housing) -> Fraction 
 
 // How many times a second `shaft` turns, in either direction, as seen from `frame`.
 pub fn Speeds.hertz(self, shaft: ShaftId, frame: ShaftId, input_hertz: Fraction) -> Fraction {
-  @ratio(shaft, frame).abs().mul(input_hertz)
+  claim rates.turns(self, shaft, frame).scaled(input_hertz).equals(result)
+
+  ratio = @ratio(shaft, frame).abs()
+  prove rates.turns(self, shaft, frame).equals(ratio)
+  hertz = ratio.mul(input_hertz)
+  proof rate_of_product(rates.turns(self, shaft, frame), ratio, input_hertz, hertz)
+  hertz
 }
 
 pub fn solve(train: Train) -> Speeds {

@@ -1,0 +1,57 @@
+// Which signals each part should have. The claims on `exact` are in these terms, and none of this
+// runs.
+part of signals
+
+pub spec fn is_signal(signal: Signal, kind: Kind, name: [u8], cause: [u8], rate: Rate) -> Bool {
+  signal.part.kind == kind
+    and signal.part.name.bytes == name
+    and signal.cause.bytes == cause
+    and rate.equals(signal.hertz)
+}
+
+pub spec fn Running.rate(self, shaft: Int, frame: Int) -> Rate {
+  turns(@speeds, shaft, frame).scaled(@input_hertz)
+}
+
+pub spec fn Running.is_rotation(self, signal: Signal, id: Int) -> Bool {
+  shaft = @shafts.get(id) else return false
+  is_signal(signal, :shaft, shaft.name, "rotation", @rate(id, shaft.carrier))
+}
+
+// How often one of `gear`'s teeth passes the contact.
+pub spec fn Running.tooth_rate(self, gear: Gear, mesh: Mesh) -> Rate {
+  @rate(gear.shaft, mesh.frame).times(gear.teeth)
+}
+
+pub spec fn Running.is_meshing(self, signal: Signal, mesh: Mesh) -> Bool {
+  opaque
+
+  name = "{mesh.first.name} with {mesh.second.name}"
+  is_signal(signal, :mesh, name, "meshing", @tooth_rate(mesh.first, mesh))
+}
+
+// A damaged tooth strikes at each of its gear's contacts, once in each turn against the frame.
+pub spec fn Running.is_tooth(self, signal: Signal, gear: Gear, mate: Gear, frame: Int) -> Bool {
+  opaque
+
+  rate = @rate(gear.shaft, frame).times(contacts_of_each(@shafts, gear, mate, frame))
+  is_signal(signal, :gear, gear.name, "tooth against {mate.name}", rate)
+}
+
+pub spec fn Running.has_all_of(self, signals: [Signal], mesh: Mesh) -> Bool {
+  (any signal in signals { @is_meshing(signal, mesh) })
+    and (any signal in signals { @is_tooth(signal, mesh.first, mesh.second, mesh.frame) })
+    and any signal in signals { @is_tooth(signal, mesh.second, mesh.first, mesh.frame) }
+}
+
+pub spec fn Running.is_from(self, signal: Signal, mesh: Mesh) -> Bool {
+  @is_meshing(signal, mesh)
+    or @is_tooth(signal, mesh.first, mesh.second, mesh.frame)
+    or @is_tooth(signal, mesh.second, mesh.first, mesh.frame)
+}
+
+// A mesh has one frequency, whichever of its gears is named first.
+pub proof fn both_gears_agree(running: Running, mesh: Mesh) {
+  require running.speeds.motion().slip(mesh) == 0
+  claim running.tooth_rate(mesh.first, mesh) == running.tooth_rate(mesh.second, mesh)
+}
