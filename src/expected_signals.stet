@@ -55,3 +55,34 @@ pub proof fn both_gears_agree(running: Running, mesh: Mesh) {
   require running.speeds.motion().slip(mesh) == 0
   claim running.tooth_rate(mesh.first, mesh) == running.tooth_rate(mesh.second, mesh)
 }
+
+// Something that C says happens `order` times while one race turns once against the other.
+pub spec fn is_fault(signal: Signal, name: [u8], cause: [u8], order: Order, race: Rate) -> Bool {
+  opaque
+
+  Fraction.of_float(order) is some(factor)
+    and is_signal(signal, :bearing, name, cause, race.scaled(factor))
+}
+
+pub spec fn has_every_fault(
+  signals: [Signal],
+  name: [u8],
+  orders: BearingOrders,
+  race: Rate,
+) -> Bool {
+  (any signal in signals { is_fault(signal, name, "cage (FTF)", orders.cage, race) })
+    and (any signal in signals { is_fault(signal, name, "roller (BSF)", orders.roller, race) })
+    and (any signal in signals {
+      is_fault(signal, name, "outer race (BPFO)", orders.outer_race, race)
+    })
+    and any signal in signals {
+      is_fault(signal, name, "inner race (BPFI)", orders.inner_race, race)
+    }
+}
+
+pub spec fn is_any_fault(signal: Signal, name: [u8], orders: BearingOrders, race: Rate) -> Bool {
+  is_fault(signal, name, "cage (FTF)", orders.cage, race)
+    or is_fault(signal, name, "roller (BSF)", orders.roller, race)
+    or is_fault(signal, name, "outer race (BPFO)", orders.outer_race, race)
+    or is_fault(signal, name, "inner race (BPFI)", orders.inner_race, race)
+}

@@ -3,8 +3,8 @@ part expected_signals
 
 import ./axes { contacts_of_each }
 import ./fraction { Fraction }
-import ./old_module { OldModule, Order }
-import ./rates { Rate, rate_of_multiple, turns }
+import ./old_module { BearingOrders, OldModule, Order }
+import ./rates { Rate, rate_of_multiple, rate_of_product, turns }
 import ./speeds { Speeds }
 import ./train { Bearing, Gear, Mesh, Shaft, ShaftId, Train, housing, mate_count }
 
@@ -32,12 +32,33 @@ pub fn exact(train: Train, speeds: Speeds, input_hertz: Fraction) -> List<Signal
   }
 
   claim every mesh in train.meshes { expected.has_all_of(result, mesh) }
+  claim every bearing in train.bearings {
+    any OldModule.bearing(geometry) returned orders {
+      identical(geometry, bearing.geometry)
+        and has_every_fault(
+          result,
+          bearing.name,
+          orders,
+          expected.rate(bearing.shaft, bearing.support),
+        )
+    }
+  }
 
   // There are no others.
   claim every signal in result {
     (any id in 1..train.shafts.size { expected.is_rotation(signal, id) })
       or (any mesh in train.meshes { expected.is_from(signal, mesh) })
-      or signal.part.kind is :bearing
+      or any bearing in train.bearings {
+        any OldModule.bearing(geometry) returned orders {
+          identical(geometry, bearing.geometry)
+            and is_any_fault(
+              signal,
+              bearing.name,
+              orders,
+              expected.rate(bearing.shaft, bearing.support),
+            )
+        }
+      }
   }
 
   running = Running { shafts: train.shafts, speeds, input_hertz }
@@ -98,18 +119,40 @@ pub fn tooth(gear: Gear, mate: Gear, take hertz: Fraction) -> Signal {
 
 // `race_hertz` is how fast one race turns against the other.
 pub fn bearing_faults(bearing: Bearing, race_hertz: Fraction) -> List<Signal> {
-  orders = OldModule.bearing(bearing.geometry)
-  faults = [
-    ("cage (FTF)", orders.cage),
-    ("roller (BSF)", orders.roller),
-    ("outer race (BPFO)", orders.outer_race),
-    ("inner race (BPFI)", orders.inner_race),
+  faults(bearing.name, OldModule.bearing(bearing.geometry), race_hertz)
+}
+
+fn faults(name: Str, orders: BearingOrders, race_hertz: Fraction) -> List<Signal> {
+  claim every race: Rate {
+    if race.equals(race_hertz) {
+      has_every_fault(result, name, orders, race)
+        and every signal in result { is_any_fault(signal, name, orders, race) }
+    }
+  }
+
+  [
+    fault(name, "cage (FTF)", orders.cage, race_hertz),
+    fault(name, "roller (BSF)", orders.roller, race_hertz),
+    fault(name, "outer race (BPFO)", orders.outer_race, race_hertz),
+    fault(name, "inner race (BPFI)", orders.inner_race, race_hertz),
   ]
-  part = Part { kind: :bearing, name: bearing.name }
-  faults.map(((cause, order)) => Signal { part, cause, hertz: scaled(order, race_hertz) })
+}
+
+fn fault(name: Str, cause: Str, order: Order, race_hertz: Fraction) -> Signal {
+  claim every race: Rate {
+    if race.equals(race_hertz) { is_fault(result, name, cause, order, race) }
+  } by {
+    if Fraction.of_float(order) is some(factor) {
+      rate_of_product(race, race_hertz, factor, result.hertz)
+    }
+  }
+
+  Signal { part: Part { kind: :bearing, name }, cause, hertz: scaled(order, race_hertz) }
 }
 
 // The frequency of something that C says happens `order` times in each turn.
 pub fn scaled(order: Order, turning_hertz: Fraction) -> Fraction {
-  (Fraction.of_float(order) else panic("an order is finite")).mul(turning_hertz)
+  claim Fraction.of_float(order) is some(factor) and result.is_product(turning_hertz, factor)
+
+  turning_hertz.mul(Fraction.of_float(order) else panic("an order is finite"))
 }
