@@ -1,5 +1,5 @@
 // A declared train that has been solved.
-import ./axes { has_right_frame }
+import ./axes { are_in_order, has_right_frame }
 import ./lines { refuse }
 import ./measurements { Rpm }
 import ./motion { is_locked, is_undetermined }
@@ -11,6 +11,7 @@ import ./train_file
 
 pub type Gearbox { pub readonly train: Train, pub readonly speeds: Speeds }
   // Every report is made from a Gearbox, so none can have speeds that break these rules.
+  claim are_in_order(@train.shafts)
   claim every mesh in @train.meshes { has_right_frame(@train.shafts, mesh) }
   claim @speeds.input == @train.input and @speeds.motion().is_possible(@train)
   claim turns_in_one_way(@train)

@@ -5,6 +5,10 @@ import ./speeds { Speeds }
 // How often something happens, as a quotient that needn't be in lowest terms.
 pub spec data Rate { above: Int, below: Int }
 
+pub spec fn of(number: Fraction) -> Rate {
+  Rate { above: number.numerator.value(), below: number.denominator.value() }
+}
+
 pub spec fn Rate.equals(self, number: Fraction) -> Bool {
   @below != 0 and number.is_quotient(@above, @below)
 }

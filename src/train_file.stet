@@ -23,7 +23,8 @@ type Draft {
 
 pub fn parse(text: Str) -> Train {
   claim if succeeds {
-    every mesh in result.meshes { has_right_frame(result.shafts, mesh) }
+    are_in_order(result.shafts)
+      and every mesh in result.meshes { has_right_frame(result.shafts, mesh) }
   }
 
   var draft = Draft {}
