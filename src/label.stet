@@ -38,6 +38,11 @@ pub fn Label.of(peak: Fraction, exact: [Signal], rounded: [Signal]?, criteria: C
     result.by_old is none and not result.is_changed
   }
 
+  // It's unidentified only if neither method blames anything.
+  claim result.is_unidentified()
+    == (result.by_exact.matches.is_empty()
+      and not (result.by_old is some(by_old) and by_old.matches.size > 0))
+
   by_exact = Finding.of(peak, exact, criteria)
   signals = rounded else return Label { by_exact, by_old: none, is_changed: false }
   by_old = Finding.of(peak, signals, criteria)
@@ -45,7 +50,11 @@ pub fn Label.of(peak: Fraction, exact: [Signal], rounded: [Signal]?, criteria: C
   Label { by_exact, by_old, is_changed }
 }
 
-pub fn Label.is_ambiguous(self) -> Bool { @by_exact.is_ambiguous or @by_old?.is_ambiguous == true }
+pub fn Label.is_ambiguous(self) -> Bool {
+  claim result == (@by_exact.is_ambiguous or (@by_old is some(by_old) and by_old.is_ambiguous))
+
+  @by_exact.is_ambiguous or @by_old?.is_ambiguous == true
+}
 
 // Whether no method blames any part.
 pub fn Label.is_unidentified(self) -> Bool { @by_exact.matches.is_empty() and not @is_changed }

@@ -130,6 +130,23 @@ test "a verdict says which method is ambiguous" with scenarios {
   })
 }
 
+test "the report names every part that fits, however many there are" with scenarios {
+  with_tool(() => {
+    // The middle shaft has two gears, and each has its tooth fault at the shaft's speed.
+    expect label_turbine("6.13") == printed("""
+      6.13 Hz: ambiguous by both methods
+        old    shaft middle        rotation                   6.1560 Hz
+        old    gear middle-pinion  tooth against low-gear     6.1560 Hz
+        old    gear middle-gear    tooth against high-pinion  6.1560 Hz
+        exact  shaft middle        rotation                   6.1118 Hz
+        exact  gear middle-pinion  tooth against low-gear     6.1118 Hz
+        exact  gear middle-gear    tooth against high-pinion  6.1118 Hz
+
+      1 peak: 0 changed, 1 ambiguous, 0 unidentified
+      """)
+  })
+}
+
 test "rounding in C changes nothing at the edge of the tolerance" with scenarios {
   with_tool(() => {
     // Both methods put the ring's tooth at 0.9 Hz, which no float can hold.

@@ -5,6 +5,7 @@ import ./gearbox { Gearbox }
 import ./label { Finding, Label }
 import ./matching { Criteria }
 import ./measurements { Peak, Rpm }
+import ./signals { Part }
 import ./train { housing }
 
 const places = 4
@@ -69,6 +70,15 @@ pub fn labels(gearbox: Gearbox, rpm: Rpm, peaks: [Peak], criteria: Criteria) -> 
 }
 
 fn verdict(label: Label) -> Text {
+  claim result.contains("changed") == label.is_changed
+  claim result.contains("ambiguous") == label.is_ambiguous()
+  claim result.contains("unidentified") == label.is_unidentified()
+
+  // It says which methods are ambiguous.
+  claim (result.contains("both") or result.contains("exact")) == label.by_exact.is_ambiguous
+  claim (result.contains("both") or result.contains("old"))
+    == (label.by_old is some(by_old) and by_old.is_ambiguous)
+
   var words = List<Text>()
   if label.is_changed { words.push("changed") }
   match (label.by_old?.is_ambiguous == true, label.by_exact.is_ambiguous) {
@@ -82,7 +92,36 @@ fn verdict(label: Label) -> Text {
   if words.is_empty() { "identified" } else { words.join(", ") }
 }
 
+// Whether the row says that the method blames the part.
+spec fn names(row: [Text], method: [u8], part: Part) -> Bool {
+  row.size == 4 and row[0].bytes == method and row[1] == "{part.kind.name} {part.name}"
+}
+
+spec fn names_all(rows: [List<Text>], method: [u8], finding: Finding) -> Bool {
+  every found in finding.matches {
+    any row in rows { names(row, method, found.signal.part) }
+  }
+}
+
+spec fn is_row_of(row: [Text], method: [u8], finding: Finding) -> Bool {
+  if finding.matches.size == 0 {
+    return row.size == 2 and row[0].bytes == method and row[1] == "nothing fits"
+  }
+
+  any found in finding.matches { names(row, method, found.signal.part) }
+}
+
 fn findings(label: Label) -> Text {
+  // The table names every part that a method blames, beside that method, and no other part.
+  claim last unicode.format_table(rows, _) returned listing
+    and listing == result
+    and names_all(rows, "  exact", label.by_exact)
+    and (if label.by_old is some(by_old) { names_all(rows, "  old", by_old) })
+    and every row in rows {
+      is_row_of(row, "  exact", label.by_exact)
+        or (label.by_old is some(by_old) and is_row_of(row, "  old", by_old))
+    }
+
   var rows = List<List<Text>>()
   if label.by_old is some(by_old) { rows.append(finding_rows("  old", by_old)) }
   rows.append(finding_rows("  exact", label.by_exact))
@@ -90,6 +129,9 @@ fn findings(label: Label) -> Text {
 }
 
 fn finding_rows(method: Str, finding: Finding) -> List<List<Text>> {
+  claim names_all(result, method, finding)
+  claim every row in result { is_row_of(row, method, finding) }
+
   if finding.matches.is_empty() { return [[method, "nothing fits"]] }
   finding.matches.map(found => {
     signal = found.signal
