@@ -5,7 +5,7 @@ import ./gearbox { Gearbox }
 import ./label { Finding, Label }
 import ./matching { Criteria }
 import ./measurements { Peak, Rpm }
-import ./signals { Part }
+import ./signals { Part, Signal }
 import ./train { housing }
 
 const places = 4
@@ -51,22 +51,61 @@ fn percent_error(estimate: Fraction, exact: Fraction) -> Text {
 }
 
 pub fn labels(gearbox: Gearbox, rpm: Rpm, peaks: [Peak], criteria: Criteria) -> Text {
-  exact_signals = gearbox.exact_signals(rpm)
-  old_signals = gearbox.old_signals(rpm)
-  var output = "", changed = 0, ambiguous = 0, unidentified = 0
-  for peak in peaks {
-    label = Label.of(peak.hertz, exact_signals, old_signals, criteria)
-    if label.is_changed { changed += 1 }
-    if label.is_ambiguous() { ambiguous += 1 }
-    if label.is_unidentified() { unidentified += 1 }
-    output.add("{peak.written} Hz: {verdict(label)}\n{findings(label)}\n")
-  }
+  // The report begins with the entries for these peaks, by all of this gearbox's signals.
+  claim last entries(given_peaks, exact, rounded, given_criteria) returned listed
+    and given_peaks == peaks
+    and given_criteria == criteria
+    and (any Gearbox.exact_signals(_, _) returned signals { signals == exact })
+    and (any Gearbox.old_signals(_, _) returned signals { signals == rounded })
+    and result.starts_with(listed.text)
 
+  old_signals = gearbox.old_signals(rpm)
+  Entries { text, changed, ambiguous, unidentified } =
+    entries(peaks, gearbox.exact_signals(rpm), old_signals, criteria)
+  var output = text
   changes = if old_signals is none { "" } else { "{changed} changed, " }
   total = peaks.size.with_noun("peak", "peaks")
   output.add("{total}: {changes}{ambiguous} ambiguous, {unidentified} unidentified\n")
   if old_signals is none { output.add(no_old_method) }
   output
+}
+
+// What's printed for a list of peaks, and how many have each verdict.
+data Entries { text: Text = "", changed: Int = 0, ambiguous: Int = 0, unidentified: Int = 0 }
+
+fn entries(peaks: [Peak], exact: [Signal], rounded: [Signal]?, criteria: Criteria) -> Entries {
+  // Each peak has one entry, in order, and each total counts the peaks that have its verdict.
+  claim result.text.bytes
+    == peaks.flat_map(peak => entry(peak, Label.of(peak.hertz, exact, rounded, criteria)).bytes)
+  claim result.changed
+    == peaks.count(peak => Label.of(peak.hertz, exact, rounded, criteria).is_changed)
+  claim result.ambiguous
+    == peaks.count(peak => Label.of(peak.hertz, exact, rounded, criteria).is_ambiguous())
+  claim result.unidentified
+    == peaks.count(peak => Label.of(peak.hertz, exact, rounded, criteria).is_unidentified())
+
+  var all = Entries {}
+  for peak in peaks {
+    label = Label.of(peak.hertz, exact, rounded, criteria)
+    if label.is_changed { all.changed += 1 }
+    if label.is_ambiguous() { all.ambiguous += 1 }
+    if label.is_unidentified() { all.unidentified += 1 }
+    all.text.add(entry(peak, label))
+  }
+
+  all
+}
+
+fn entry(peak: Peak, label: Label) -> Text {
+  claim result.bytes
+    == peak.written.bytes
+      + " Hz: ".bytes
+      + verdict(label).bytes
+      + ['\n']
+      + findings(label).bytes
+      + ['\n']
+
+  "{peak.written} Hz: {verdict(label)}\n{findings(label)}\n"
 }
 
 fn verdict(label: Label) -> Text {
