@@ -29,6 +29,7 @@ class Train:
         self.carriers, self.copies = {}, {}
         self.meshes, self.bearings, self.lines = [], [], []
         self.input = None
+        self.layout = None
 
     def add_shaft(self, name, carrier=HOUSING, copies=1):
         self.carriers[name], self.copies[name] = carrier, copies
@@ -138,6 +139,72 @@ def any_train():
     return train
 
 
+def any_turbine():
+    """A train with the old layout, and sometimes with parts outside it."""
+    train = Train()
+    planets = random.randint(1, 5)
+    train.add_shaft("rotor")
+    train.add_shaft("planets", "rotor", planets)
+    for shaft in random.sample(["low", "middle", "high"], 3):
+        train.add_shaft(shaft)
+    train.set_input("rotor")
+
+    def gear(name, shaft, count=1):
+        teeth = random.choice([20, 40, random.randint(17, 99)])  # 20 and 40 often make a tie.
+        return train.add_gear(Gear(name, shaft, teeth, False, count))
+
+    ring = train.add_gear(Gear("ring", HOUSING, random.randint(100, 140), True, 1))
+    planet, sun = gear("planet", "planets", planets), gear("sun", "low")
+    low, middle_pinion = gear("low", "low"), gear("middle-pinion", "middle")
+    middle = gear("middle", "middle") if random.random() < 0.8 else middle_pinion
+    high = gear("high", "high")
+    train.layout = [ring, planet, sun, low, middle_pinion, middle, high]
+    train.lines.append("old-layout " + " ".join(each.name for each in train.layout))
+
+    stages = [(ring, planet, "rotor"), (planet, sun, "rotor")]
+    stages += [(low, middle_pinion, HOUSING), (middle, high, HOUSING)]
+    for stage in random.sample(stages, 4):
+        train.add_mesh(*stage)
+    if random.random() < 0.5:
+        train.add_shaft("pump", copies=2)
+        train.add_mesh(middle, gear("pump", "pump", 2), HOUSING)
+    for _ in range(random.randint(0, 5)):
+        train.add_bearing()
+    return train
+
+
+def nameplate(driver, driven):
+    tenths = Fraction(10 * driver.teeth, driven.teeth)
+    seen["a ratio that's a tie"] += tenths.denominator == 2
+    return Fraction(math.floor(tenths + Fraction(1, 2)), 10)
+
+
+def old_signals(train, input_hertz):
+    """The exact method's formulas at rounded speeds, for the parts of the layout alone."""
+    ring, planet, sun, low, middle_pinion, middle, high = train.layout
+    speeds = {HOUSING: 0, "rotor": 1, "pump": 0}
+    speeds["planets"] = 1 + nameplate(ring, planet)
+    speeds["low"] = 1 + nameplate(ring, sun)
+    speeds["middle"] = speeds["low"] * nameplate(low, middle_pinion)
+    speeds["high"] = speeds["middle"] * nameplate(middle, high)
+    signals = exact_signals(train, speeds, input_hertz)
+
+    # With rounded speeds, a mesh's two gears disagree, and the old module goes by the driving one.
+    for first, second, frame in train.meshes:
+        driver = ring if frame == "rotor" else low if low in (first, second) else middle
+        hertz = abs(speeds[driver.shaft] - speeds[frame]) * driver.teeth * input_hertz
+        signals[f"mesh {first.name} with {second.name}", "meshing"] = hertz
+
+    known = [{shaft, carrier} for shaft, carrier in train.carriers.items() if shaft != "pump"]
+    unknown = [f"bearing {each.name}" for each in train.bearings if set(each.races) not in known]
+    seen["a bearing that only the exact method knows"] += len(unknown)
+    return {
+        (part, cause): hertz
+        for (part, cause), hertz in signals.items()
+        if part not in unknown and "pump" not in part + cause
+    }
+
+
 def exact_signals(train, speeds, input_hertz):
     def hertz(shaft, frame):
         return abs(speeds[shaft] - speeds[frame]) * input_hertz
@@ -200,9 +267,69 @@ def check_ratios(train, speeds):
     expect(run("ratios", "train"), (0, rows, ""))
 
 
-def check_frequencies(rpm, exact):
-    rows = [["part", "cause", "exact Hz"]] + [[*key, fixed(hertz)] for key, hertz in exact.items()]
-    expect(run("frequencies", "train", "--rpm", rpm), (0, rows + [[""]] + NO_OLD_METHOD, ""))
+def check_frequencies(rpm, exact, old):
+    rows = [["part", "cause", "exact Hz"] + (["old Hz", "old error"] if old else [])]
+    for key, hertz in exact.items():
+        rows.append([*key, fixed(hertz)])
+        if key in old:
+            rows[-1] += [fixed(old[key]), fixed((old[key] / hertz - 1) * 100, 2) + "%"]
+    footer = [] if old else [[""], *NO_OLD_METHOD]
+    expect(run("frequencies", "train", "--rpm", rpm), (0, rows + footer, ""))
+
+
+def fitting_rows(method, signals, peak, width, harmonics):
+    rows = []
+    for (part, cause), hertz in signals.items():
+        gap, harmonic = min((abs(n * hertz - peak), n) for n in range(1, harmonics + 1))
+        if hertz > 0 and gap <= width:
+            multiple = f"{harmonic} x {cause}" if harmonic > 1 else cause
+            rows.append([method, part, multiple, f"{fixed(harmonic * hertz)} Hz"])
+    return rows
+
+
+def check_labels(rpm, exact, old):
+    amount, unit = random.choice([("0", "Hz"), ("0.05", "Hz"), ("0.25", "%"), ("3", "%")])
+    harmonics = random.choice([1, 1, 3])
+    near = [hertz for hertz in [*exact.values(), *old.values()] if hertz > Fraction(1, 100)]
+    peaks = [fixed(random.choice(near) * random.choice([1, 1, 2]), 3) for _ in range(12) if near]
+    Path("peaks").write_text("\n".join(peaks))
+    options = ["--rpm", rpm, "--tolerance", amount + unit, "--harmonics", str(harmonics)]
+    code, output, errors = run("label", "train", "peaks", *options)
+    expect((code, errors), (0, ""))
+
+    methods = {"old": old, "exact": exact} if old else {"exact": exact}
+    totals = Counter()
+    for written in peaks:
+        peak = Fraction(written)
+        width = Fraction(amount) * (peak / 100 if unit == "%" else 1)
+        rows, blamed = [], {}
+        for method, signals in methods.items():
+            fitting = fitting_rows(method, signals, peak, width, harmonics)
+            blamed[method] = {row[1] for row in fitting}
+            rows += fitting or [[method, "nothing fits"]]
+
+        several = [method for method in methods if len(blamed[method]) > 1]
+        words = []
+        if old and blamed["old"] != blamed["exact"]:
+            words.append("changed")
+        if several:
+            by = "both methods" if len(several) == 2 else f"the {several[0]} method"
+            words.append(f"ambiguous by {by}")
+        if not any(blamed.values()):
+            words.append("unidentified")
+        totals.update(word.split()[0] for word in words)
+        seen.update(words or ["identified"])
+        seen["three parts fit"] += len(blamed["exact"]) >= 3
+
+        # The order of a peak's rows isn't a rule.
+        end = output.index([""])
+        expect(output[0], [f"{written} Hz: {', '.join(words) or 'identified'}"])
+        expect(sorted(output[1:end]), sorted(rows))
+        output = output[end + 1 :]
+
+    counted = (["changed"] if old else []) + ["ambiguous", "unidentified"]
+    summary = f"{len(peaks)} peaks: " + ", ".join(f"{totals[word]} {word}" for word in counted)
+    expect(output, [[summary]] + ([] if old else NO_OLD_METHOD))
 
 
 def check(train):
@@ -218,13 +345,18 @@ def check(train):
             seen["copies that take no part"] += gear.count < train.copies.get(gear.shaft, 1)
 
     rpm = random.choice(["18", "12.1", "1.5e3"])
+    exact = exact_signals(train, speeds, Fraction(rpm) / 60)
+    old = old_signals(train, Fraction(rpm) / 60) if train.layout else {}
     check_ratios(train, speeds)
-    check_frequencies(rpm, exact_signals(train, speeds, Fraction(rpm) / 60))
+    check_frequencies(rpm, exact, old)
+    check_labels(rpm, exact, old)
 
 
 random.seed(1)
 for _ in range(400):
     check(any_train())
+for _ in range(100):
+    check(any_turbine())
 
 # The trains have to keep reaching each of these cases.
 CASES = [
@@ -233,5 +365,14 @@ CASES = [
     "undetermined",
     "a mesh on a planet's planet",
     "copies that take no part",
+    "a ratio that's a tie",
+    "a bearing that only the exact method knows",
+    "three parts fit",
+    "identified",
+    "unidentified",
+    "changed",
+    "ambiguous by the old method",
+    "ambiguous by the exact method",
+    "ambiguous by both methods",
 ]
 assert all(seen[case] >= 20 for case in CASES), seen
