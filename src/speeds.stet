@@ -10,7 +10,7 @@ import ./fraction { Fraction, divide_exactly }
 import ./motion {
   Motion, is_locked, is_undetermined, mix, mix_satisfies, slip_is_linear, slip_of_mix, speed_of_mix,
 }
-import ./rates { rate_of_product }
+import ./rates
 import ./train { Gear, Mesh, ShaftId, Train, housing }
 
 // How far each shaft turns in the same time.
@@ -40,9 +40,7 @@ pub fn Speeds.hertz(self, shaft: ShaftId, frame: ShaftId, input_hertz: Fraction)
 
   ratio = @ratio(shaft, frame).abs()
   prove rates.turns(self, shaft, frame).equals(ratio)
-  hertz = ratio.mul(input_hertz)
-  proof rate_of_product(rates.turns(self, shaft, frame), ratio, input_hertz, hertz)
-  hertz
+  ratio.mul(input_hertz)
 }
 
 pub fn solve(train: Train) -> Speeds {
