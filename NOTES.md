@@ -6,6 +6,7 @@
 - **What is the tolerance measured against?** Here it's a percentage of the measured peak, or a number of hertz. A frequency exactly at the limit fits.
 - **Has an identification changed if the part is the same, and only the fault differs?** Here it hasn't, since the same part would be replaced. Both faults are still printed.
 - **Should a cage's frequency depend on which race turns?** The old formula, which is kept, gives it relative to the outer race. A planet's bearing usually turns its outer race, so seen from the pin, its cage runs at the planet's speed less that. The other three bearing frequencies don't depend on it.
+- **Should an old layout with copies of a main shaft be refused?** Here it is, since the old module can only count planets. Without its `old-layout` line, such a train is labeled by the exact method alone.
 - **Are bevel and worm gears needed?** Here all axes are taken to be parallel.
 
 ## Rules that must always hold
@@ -18,10 +19,11 @@
 
 ## Other rules
 - The parts are shafts, gears, meshes and bearings. So some peaks are always ambiguous: a gear on a fixed axis has its tooth fault at its shaft's speed, and a planet's two meshes share a frequency.
+- A gear that's in no mesh has no frequency.
 - An orbiting shaft's rotation is measured against its carrier. Sidebands aren't looked for.
 - A gear that meshes with a planet, and isn't on the same carrier, is taken to share that carrier's axis. So there's one of it in that mesh, even if its shaft has copies.
 - A mesh is refused if both gears are on one shaft or both are internal, if an internal gear has no more teeth than its mate, if the gears orbit on unrelated carriers, or if neither one's copies are a multiple of the other's. Whether the gears would physically fit isn't checked further.
-- An `old-layout` line whose gears don't have that layout is refused, which includes copies of any of its shafts but the planets. The old method has no frequency for a part outside the layout, or for a bearing between two shafts of which neither carries the other, so a peak that fits one is changed.
+- An `old-layout` line whose gears don't have that layout is refused. The old method has no frequency for a part outside the layout, or for a bearing between two shafts of which neither carries the other, so a peak that fits one is changed.
 - A bearing `on A in B` is the same as one `on B in A`, by both methods.
 - If several harmonics of one frequency fit a peak, the nearest is printed. A part that stands still fits no peak.
 - C's answers are rounded to 12 significant digits, so that float noise can't change a label.

@@ -32,17 +32,23 @@ Write one statement on each line, and declare a name before you use it. `#` begi
 | `gear NAME on SHAFT teeth N [internal]` | A gear. Put a fixed ring on `housing`. |
 | `mesh GEAR GEAR` | Two gears in contact. |
 | `bearing NAME on SHAFT [in SHAFT] rollers N diameter D pitch D angle A` | A bearing between a shaft and its carrier or the housing, or else the shaft after `in`. The roller and pitch diameters are in any one unit, and the contact angle is in degrees. |
-| `old-layout RING PLANET SUN GEAR PINION GEAR PINION` | The gears of the old module's planetary stage and two parallel stages, from the rotor on. Without this line, only the exact method is used. |
+| `old-layout RING PLANET SUN GEAR PINION GEAR PINION` | The gears of the old module's planetary stage and two parallel stages, from the rotor on. Only its planets can have copies. Without this line, only the exact method is used. |
 
 ## What's proved
 These hold for every input, whenever the program gives an answer.
 - **No gear slips.** The ratios are exact fractions that satisfy every mesh's equation, with the input turning and the housing still.
-- **A train is called locked exactly when its input can't turn.** Otherwise it's refused exactly when some shaft can turn with the input held, and just those shafts are named.
-- **Every part that fits is named,** and no other, given each part's frequencies. The comparison with the tolerance doesn't round.
-- **A peak is changed exactly when the methods blame different parts,** and it's ambiguous by a method exactly when that blames more than one.
+- **Each mesh's equation is relative to the right shaft:** the only one that carries both gears, or carries one around the other. Whether the gears would physically fit isn't checked.
+- **A train is called locked exactly when its input can't turn.** Once its file has been parsed, it's otherwise refused exactly when some shaft can turn with the input held, and just those shafts are named.
+- **The exact method gives each part all of its frequencies, and no others.** A shaft has its rotation. A mesh has its meshing frequency, which is the same from either gear, and each of its gears has a tooth fault that counts the copies that it strikes. A bearing has the four that C gives for its sizes, times the speed between its races.
+- **The old method has every bearing that holds one of its five shafts in that shaft's carrier,** whichever race is named first. It has the same four formulas, at the old method's speed for that shaft.
+- **Every part that fits is named,** and no other, given each method's frequencies. The comparison with the tolerance doesn't round. Each peak gets one entry, in order, whose table has a row for each of those parts beside its method. The proof stops where the rows are handed to the library that lines them up.
+- **A peak is changed exactly when the methods blame different parts,** it's ambiguous by a method exactly when that blames more than one, and it's unidentified exactly when neither blames any. Its verdict has just those words, and the totals count them.
 
 ## What's only tested or checked
-- Tested: reading the files and options, which includes choosing the carrier that a mesh's equation is relative to; turning ratios into each part's frequencies; the C module; that fractions are in lowest terms; and the printed reports and their totals.
-- Tested: that both methods give the same frequencies, bearings included, when rounding changes no ratio.
+test/model.py compares every cell of the three reports with a separate model's, on 500 generated trains. They include planets that carry planets, locked and undetermined trains, and old layouts with extra parts.
+- Tested: reading the files and options, which includes that every line is read and that no two parts of a kind share a name; checking the `old-layout` line; and passing the train and `--rpm` on to each method.
+- Tested: the C module, including how it rounds a tie; turning its floats into fractions; and the old method's frequencies for shafts, meshes and gears, and that it has no others.
+- Tested: that fractions are in lowest terms; the `ratios` and `frequencies` reports; the wording of refusals; and in `label`, the causes, the printed frequencies and the line of totals.
+- Tested: that when rounding changes no ratio, both methods give the same frequencies wherever the old method has one. That needs C's answers to fit in 12 significant digits, as they do for any real tooth counts. The old method has none for a part outside its layout, or for a bearing between two shafts of which neither carries the other, so a peak that fits one is changed.
 - Tested: that the program gives an answer and doesn't crash, on damaged trains, 1,000 shafts and 100,000 peaks.
 - Checked on every call: that reducing a fraction leaves no remainder, and that C's answers are finite and not negative. The C code runs in a sandbox.
