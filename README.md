@@ -42,7 +42,7 @@ These hold for every input, whenever the program gives an answer.
 - **The exact method gives each part all of its frequencies, and no others.** A shaft has its rotation. A mesh has its meshing frequency, which is the same from either gear, and each of its gears has a tooth fault that counts the copies that it strikes. A bearing has the four that C gives for its sizes, times the speed between its races.
 - **The old method has every bearing that holds one of its five shafts in that shaft's carrier,** whichever race is named first. It has the same four formulas, at the old method's speed for that shaft.
 - **Every part that fits is named,** and no other, given each method's frequencies. The comparison with the tolerance doesn't round. Each peak gets one entry, in order, whose table has a row for each of those parts beside its method. The proof stops where the rows are handed to the library that lines them up.
-- **A peak is changed exactly when the methods blame different parts,** it's ambiguous by a method exactly when that blames more than one, and it's unidentified exactly when neither blames any. Its verdict has just those words, and the totals count them.
+- **A peak is changed exactly when the methods blame different parts,** it's ambiguous by a method exactly when that blames more than one, and it's unidentified exactly when neither blames any. Its verdict has each of those words just when it applies, and the totals count them.
 
 ## What's only tested or checked
 test/model.py compares every cell of the three reports with a separate model's, on 500 generated trains. They include planets that carry planets, locked and undetermined trains, and old layouts with extra parts.
