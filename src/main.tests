@@ -155,6 +155,26 @@ test "rounding in C changes nothing at the edge of the tolerance" with scenarios
   })
 }
 
+test "a bearing at the edge of the tolerance is named" with scenarios {
+  with_tool(() => {
+    // Its outer race has the order 136/15, which is 2.72 Hz at this speed.
+    write_file("t", "{turbine}bearing main on rotor rollers 20 diameter 28 pitch 300 angle 0\n")
+    command = "label t - --rpm 18 --tolerance 0.05Hz"
+    expect run_command(command, input: "2.67") == printed("""
+      2.67 Hz: ambiguous by both methods
+        old    bearing middle  cage (FTF)         2.6927 Hz
+        old    bearing main    outer race (BPFO)  2.7200 Hz
+        exact  bearing middle  cage (FTF)         2.6734 Hz
+        exact  bearing main    outer race (BPFO)  2.7200 Hz
+
+      1 peak: 0 changed, 1 ambiguous, 0 unidentified
+      """)
+    expect run_command(command, input: "2.77").stdout.contains("bearing main")
+    beyond = run_command(command, input: "2.6699999999999999999\n2.7700000000000000001").stdout
+    expect beyond.contains("2 peaks") and not beyond.contains("bearing main")
+  })
+}
+
 test "peaks keep their order and their repeats, and there may be none" with scenarios {
   with_tool(() => {
     expect row(label_turbine("78\n7.7e1\n78").stdout, "7").lines()
