@@ -1,3 +1,4 @@
+import big { Integer }
 import ./train_file
 
 // The signals whose line begins with `start`, with the input at 2 Hz.
@@ -73,4 +74,34 @@ test "a bearing goes by the speed between its races" {
 test "any bearing's frequencies can be made exact" (geometry: old_module.Geometry) {
   bearing = Bearing { name: "b", shaft: 1, support: housing, geometry }
   expect bearing_faults(bearing, Fraction.whole(1)).all(signal => signal.hertz.is_positive())
+}
+
+type Rollers = Int where 1 <= it <= 200
+type Diameter = Int where 1 <= it <= 200
+type Bore = Int where 100 <= it <= 1000
+
+fn quotient(above: Int, below: Int) -> Fraction {
+  Fraction.of(Integer.from_int(above), Integer.from_int(below))
+}
+
+// These are the only angles whose cosines are fractions. A frequency that's even a hair off would
+// miss a peak at the limit of the tolerance.
+test "a bearing's frequencies are exactly the fractions that its formulas give" (
+  rollers: Rollers,
+  diameter: Diameter,
+  bore: Bore,
+) {
+  (angle, twice_cosine) = each((0, 2), (60, 1), (90, 0))
+  (unit, pitch) = (each("", "e-1", "e-3"), bore + diameter)
+  line = "bearing b on carrier rollers {rollers} diameter {diameter}{unit} pitch {pitch}{unit}"
+
+  // The races turn at 2 Hz, and the formulas' k is `offset / span`.
+  (offset, span) = (diameter * twice_cosine, 2 * pitch)
+  roller = quotient(span * span - offset * offset, 2 * span * diameter)
+  expect listed("{planetary}\n{line} angle {angle}", "bearing") == [
+    "bearing b, cage (FTF): {quotient(span - offset, span)}",
+    "bearing b, roller (BSF): {roller}",
+    "bearing b, outer race (BPFO): {quotient(rollers * (span - offset), span)}",
+    "bearing b, inner race (BPFI): {quotient(rollers * (span + offset), span)}",
+  ]
 }

@@ -16,6 +16,10 @@ from pathlib import Path
 HOUSING = "housing"
 NO_OLD_METHOD = [["The train has no old-layout line, so only the exact method applies."]]
 
+# The last two aren't fractions, so they're only as good as a float.
+COSINES = {0: 1, 60: Fraction(1, 2), 90: 0}
+COSINES |= {angle: Fraction(math.cos(math.radians(angle))) for angle in [12, 40]}
+
 # `count` is how many of the gear take part in its mesh.
 Gear = namedtuple("Gear", "name shaft teeth is_internal count")
 Mesh = namedtuple("Mesh", "first second frame")
@@ -61,19 +65,18 @@ class Train:
 
         name = f"s{len(self.bearings)}"  # A shaft may have the same name.
         rollers, diameter, pitch = (random.randint(*span) for span in [(5, 30), (8, 40), (90, 300)])
-        angle = random.choice([0, 12, 40, 90])
+        angle = random.choice(list(COSINES))
         self.lines.append(
             f"bearing {name} on {place} rollers {rollers} diameter {diameter} pitch {pitch}"
             f" angle {angle}"
         )
-        k = diameter / pitch * math.cos(math.radians(angle))
+        k = Fraction(diameter, pitch) * COSINES[angle]
         orders = {
             "cage (FTF)": (1 - k) / 2,
-            "roller (BSF)": pitch / diameter * (1 - k * k) / 2,
+            "roller (BSF)": Fraction(pitch, diameter) * (1 - k * k) / 2,
             "outer race (BPFO)": rollers * (1 - k) / 2,
             "inner race (BPFI)": rollers * (1 + k) / 2,
         }
-        orders = {cause: Fraction(f"{order:.11e}") for cause, order in orders.items()}
         self.bearings.append(Bearing(name, races, orders))
 
     def solve(self):
