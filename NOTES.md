@@ -26,5 +26,5 @@
 - An `old-layout` line whose gears don't have that layout is refused. The old method has no frequency for a part outside the layout, or for a bearing between two shafts of which neither carries the other, so a peak that fits one is changed.
 - A bearing `on A in B` is the same as one `on B in A`, by both methods.
 - If several harmonics of one frequency fit a peak, the nearest is printed. A part that stands still fits no peak.
-- C's answers are rounded to 12 significant digits, so that float noise can't change a label.
+- C answers in floats, and each is taken to be a simple fraction within one part in 10^14 of it, as 9.066666666666666 is 136/15. For a real bearing or gearbox, that's the formula's exact value if its numerator times its denominator is under 10^13. Otherwise, as for most contact angles, a peak that close to the tolerance's limit can fall on either side.
 - Decimal numbers may have an exponent, and have to be within a float's range. Counts have to fit in 64 bits.

@@ -49,6 +49,6 @@ test/model.py compares every cell of the three reports with a separate model's, 
 - Tested: reading the files and options, which includes that every line is read and that no two parts of a kind share a name; checking the `old-layout` line; and passing the train and `--rpm` on to each method.
 - Tested: the C module, including how it rounds a tie; turning its floats into fractions; and the old method's frequencies for shafts, meshes and gears, and that it has no others.
 - Tested: that fractions are in lowest terms; the `ratios` and `frequencies` reports; the wording of refusals; and in `label`, the causes, the printed frequencies and the line of totals.
-- Tested: that when rounding changes no ratio, both methods give the same frequencies wherever the old method has one. That needs C's answers to fit in 12 significant digits, as they do for any real tooth counts. The old method has none for a part outside its layout, or for a bearing between two shafts of which neither carries the other, so a peak that fits one is changed.
+- Tested: that when rounding changes no ratio, both methods give the same frequencies wherever the old method has one. That needs C's answers to be simple enough to recover from a float, as they are for any real tooth counts. The old method has none for a part outside its layout, or for a bearing between two shafts of which neither carries the other, so a peak that fits one is changed.
 - Tested: that the program gives an answer and doesn't crash, on damaged trains, 1,000 shafts and 100,000 peaks.
 - Checked on every call: that reducing a fraction leaves no remainder, and that C's answers are finite and not negative. The C code runs in a sandbox.

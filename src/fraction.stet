@@ -68,10 +68,43 @@ pub fn Fraction.read(text: Str) -> Fraction? {
   Fraction.of(number.mul(ten.pow(max(exponent, 0))), ten.pow(max(-exponent, 0)))
 }
 
-// Rounds to 12 significant digits, which drops the noise of binary arithmetic. Where C works out
-// 5.7 * 3.6 as 20.520000000000003, this gives 20.52.
+// A few steps of binary arithmetic are off by much less than one part in this many.
+const noise_parts = 100_000_000_000_000
+
+// The fraction that a float stands for, without the noise of binary arithmetic. It takes
+// 20.520000000000003 to be 20.52, and 9.066666666666666 to be 136/15. That finds any fraction whose
+// numerator times its denominator is below half of `noise_parts`, since no simpler one is as close.
 pub fn Fraction.of_float(number: F64) -> Fraction? {
-  Fraction.read(printf.format_double(number, 'e', 11))
+  (try Fraction.read(printf.format_double(number, 'e', 16))).simplified()
+}
+
+// Follows this number's continued fraction until what's left is only noise.
+fn Fraction.simplified(self) -> Fraction {
+  // It's within one part in 10^14 of this number.
+  claim (
+    result.numerator.value() * @denominator.value()
+      - @numerator.value() * result.denominator.value()
+  ).abs() * 100_000_000_000_000 <= (@numerator.value() * result.denominator.value()).abs()
+
+  (zero, one) = (Integer.from_int(0), Integer.from_int(1))
+  var dividend = @numerator, divisor = @denominator
+  var earlier = (zero, one), latest = (one, zero)
+  loop {
+    division = dividend.div_rem_floor(divisor) else panic("the last step leaves no gap")
+    above = division.quotient.mul(latest.0).add(earlier.0)
+    below = division.quotient.mul(latest.1).add(earlier.1)
+    guess = Fraction.of(above, below)
+    if guess.is_within_noise_of(self) { return guess }
+
+    earlier = replace(edit latest, (above, below))
+    dividend = replace(edit divisor, division.remainder)
+  }
+}
+
+fn Fraction.is_within_noise_of(self, other: Fraction) -> Bool {
+  target = other.numerator.mul(@denominator)
+  gap = @numerator.mul(other.denominator).sub(target)
+  gap.abs().mul_int(noise_parts).compare(target.abs()) <= 0
 }
 
 pub fn Fraction.is_zero(self) -> Bool { @numerator.is_zero() }

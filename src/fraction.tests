@@ -35,9 +35,26 @@ test "anything else isn't a number" {
 
 test "a float loses its binary noise" {
   expect Fraction.of_float(5.7 * 3.6) == ratio(2052, 100)
+  expect Fraction.of_float(10.0 * (1.0 - 28.0 / 300.0)) == ratio(136, 15)
   expect Fraction.of_float(0.0) == ratio(0, 1)
   expect Fraction.of_float(F64.max_value()) is not none
   expect Fraction.of_float(F64.infinity()) is none
+}
+
+type Term = Int where 1 <= it <= 5_000_000
+
+test "a fraction is found again from a float that's a little off" (above: Term, below: Term) {
+  noise = 1.0 + each(-8.0, 0.0, 8.0) * F64.epsilon()
+  expect Fraction.of_float(F64(above) / F64(below) * noise) == ratio(above, below)
+}
+
+test "any finite float has a fraction, which is as good as equal to it" (number: F64) {
+  found = Fraction.of_float(number)
+  expect (found is not none) == number.is_finite()
+  if found is some(fraction)
+      and fraction.numerator.divide_to_float(fraction.denominator) is some(back) {
+    expect (back - number).abs() <= 1.1e-14 * number.abs()
+  }
 }
 
 test "a fraction is rounded for display" {
