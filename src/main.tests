@@ -216,6 +216,15 @@ test "a locked train is refused" with scenarios {
   })
 }
 
+test "a comment ends with its line, when that ends in CR alone" with scenarios {
+  with_tool(() => {
+    expect label_turbine(turbine_peaks.replace("\n", "\r")) == label_turbine(turbine_peaks)
+
+    write_file("t", "{turbine}# This locks it.\rmesh low-gear high-pinion\r")
+    expect run_command("ratios t").stderr.contains("the train is locked")
+  })
+}
+
 test "a train with an undetermined shaft is refused" with scenarios {
   with_tool(() => {
     write_file("t", differential.replace("mesh drive lay-in", ""))
