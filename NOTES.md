@@ -27,4 +27,5 @@
 - A bearing `on A in B` is the same as one `on B in A`, by both methods.
 - If several harmonics of one frequency fit a peak, the nearest is printed. A part that stands still fits no peak.
 - C answers in floats, and each is taken to be a simple fraction within one part in 10^14 of it, as 9.066666666666666 is 136/15. For a real bearing or gearbox, that's the formula's exact value if its numerator times its denominator is under 10^13. Otherwise, as for most contact angles, a peak that close to the tolerance's limit can fall on either side.
+- In both files, a line ends at LF, CR LF, CR or any other of Unicode's line breaks, and so does a comment.
 - Decimal numbers may have an exponent, and have to be within a float's range. Counts have to fit in 64 bits.

@@ -3,7 +3,7 @@ table Ending | text: Str {
   lf         | "\n"
   cr_lf      | "\r\n"
   cr         | "\r"
-  down_tab   | "\u{b}"
+  vertical   | "\u{b}"
   form_feed  | "\u{c}"
   next_line  | "\u{85}"
   line       | "\u{2028}"
