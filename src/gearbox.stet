@@ -14,6 +14,7 @@ pub type Gearbox { pub readonly train: Train, pub readonly speeds: Speeds }
   claim are_in_order(@train.shafts)
   claim every mesh in @train.meshes { has_right_frame(@train.shafts, mesh) }
   claim @speeds.input == @train.input and @speeds.motion().is_possible(@train)
+  claim @speeds.motion().speed(@train.input) != 0  // Standing still is possible for any train.
   claim turns_in_one_way(@train)
 
 spec fn turns_in_one_way(train: Train) -> Bool {
@@ -32,11 +33,21 @@ pub fn Gearbox.read(text: Str) -> Gearbox {
 }
 
 pub fn Gearbox.exact_signals(self, rpm: Rpm) -> List<Signal> {
+  claim last signals.exact(declared, solved, hertz) returned found
+    and identical((declared, solved, hertz, found), (@train, @speeds, rpm.hertz, result))
+
   signals.exact(@train, @speeds, rpm.hertz)
 }
 
 // Returns none if the train doesn't have the old module's layout.
 pub fn Gearbox.old_signals(self, rpm: Rpm) -> List<Signal>? {
+  claim (result is none) == (@train.old_layout is none)
+  claim if result is some(given) {
+    last old_method.rounded(declared, layout, hertz) returned found
+      and identical((declared, hertz, found), (@train, rpm.hertz, given))
+      and @train.old_layout == layout
+  }
+
   old_method.rounded(@train, try @train.old_layout, rpm.hertz)
 }
 

@@ -14,6 +14,12 @@ pub Rpm is FromText {
   misfit = "must be a number above 0"
 
   fn read(text: Str) -> Rpm? {
+    // It's read whenever it's a number above 0, and it has 60 turns a minute for each hertz.
+    claim (result is not none) == (Fraction.read(text) is some(number) and number.is_positive())
+    claim if result is some(rpm) and Fraction.read(text) is some(number) {
+      rpm.hertz.is_quotient(number.numerator.value(), 60 * number.denominator.value())
+    }
+
     Rpm { written: text, hertz: (try read_positive(text)).div(Fraction.whole(60)) }
   }
 }

@@ -51,12 +51,16 @@ fn percent_error(estimate: Fraction, exact: Fraction) -> Text {
 }
 
 pub fn labels(gearbox: Gearbox, rpm: Rpm, peaks: [Peak], criteria: Criteria) -> Text {
-  // The report begins with the entries for these peaks, by all of this gearbox's signals.
+  // The report begins with the entries for these peaks, by this gearbox's signals at this speed.
   claim last entries(given_peaks, exact, rounded, given_criteria) returned listed
     and given_peaks == peaks
     and given_criteria == criteria
-    and (any Gearbox.exact_signals(_, _) returned signals { signals == exact })
-    and (any Gearbox.old_signals(_, _) returned signals { signals == rounded })
+    and (any Gearbox.exact_signals(source, speed) returned signals {
+      identical(source, gearbox) and identical(speed, rpm) and signals == exact
+    })
+    and (any Gearbox.old_signals(source, speed) returned signals {
+      identical(source, gearbox) and identical(speed, rpm) and signals == rounded
+    })
     and result.starts_with(listed.text)
 
   old_signals = gearbox.old_signals(rpm)
