@@ -62,7 +62,7 @@ pub fn Fraction.read(text: Str) -> Fraction? {
   nearest = try text.to_float()
   if nearest == 0.0 or not nearest.is_finite() { return none }
 
-  magnitude = try big.Nat.parse_decimal(digits, system.no_limit)
+  magnitude = big.Nat.parse_decimal(digits, system.no_limit) else panic("they are all digits")
   number = Integer.from_sign_and_magnitude(written.is_negative, magnitude)
   ten = Integer.from_int(10)
   Fraction.of(number.mul(ten.pow(max(exponent, 0))), ten.pow(max(-exponent, 0)))
