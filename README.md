@@ -20,14 +20,14 @@ The last prints five peaks. At this one, the old module would have blamed the wr
 - `--harmonics N` also tries each frequency's multiples, up to N times it.
 - The peaks file has one frequency in Hz on each line. `-` reads it from standard input.
 
-It exits with 0 after any report, with 1 if the train or a peak is refused, with 2 for a wrong option or a file that can't be read, and with 3 if output was lost.
+It exits with 0 after any report, with 1 if the train or a peak is refused, with 2 for a wrong option or a file that can't be read, with 3 if a report couldn't be written, and with 141 if its reader closed the pipe.
 
 ## Declaring a train
 Write one statement on each line, and declare a name before you use it. `#` begins a comment, in the peaks file too. examples/ has two whole trains.
 
 | Statement | Meaning |
 |-|-|
-| `shaft NAME [on CARRIER] [copies N]` | A shaft. With `on`, it orbits on another. `copies 3` means three identical planets. The shaft `housing` always exists, and never turns. |
+| `shaft NAME [on CARRIER] [copies N]` | A shaft. With `on`, it orbits on another. `copies 3` means three identical planets, and only planets that are declared this way are counted together. The shaft `housing` always exists, and never turns. |
 | `input SHAFT` | The shaft that ratios and `--rpm` refer to. |
 | `gear NAME on SHAFT teeth N [internal]` | A gear. Put a fixed ring on `housing`. |
 | `mesh GEAR GEAR` | Two gears in contact. |
@@ -48,8 +48,8 @@ These hold for every input, whenever the program gives an answer.
 ## What's only tested or checked
 test/model.py compares every cell of the three reports with a separate model's, on 500 generated trains. They include planets that carry planets, locked and undetermined trains, and old layouts with extra parts.
 - Tested: reading the files and options, which includes that every line is read and that no two parts of a kind share a name; checking the `old-layout` line; and main's passing them on to the reports.
-- Tested: the C module, including how it rounds a tie; turning its floats into fractions; and the old method's frequencies for shafts, meshes and gears, and that it has no others.
+- Tested: the C module, including how it rounds a tie; turning its floats into fractions, which recovers a bearing's exact values where they're simple fractions (NOTES.md has the limit); and the old method's frequencies for shafts, meshes and gears, and that it has no others.
 - Tested: that fractions are in lowest terms; the `ratios` and `frequencies` reports; the wording of refusals; and in `label`, the causes, the printed frequencies and the line of totals.
 - Tested: that when rounding changes no ratio, both methods give the same frequencies wherever the old method has one. That needs C's answers to be simple enough to recover from a float, as they are for any real tooth counts. The old method has none for a part outside its layout, or for a bearing between two shafts of which neither carries the other, so a peak that fits one is changed.
-- Tested: that the program gives an answer and doesn't crash, on damaged trains, 1,000 shafts and 100,000 peaks.
+- Tested: that the program gives an answer and doesn't crash, on damaged trains, 1,000 shafts and 100,000 peaks. Memory grows with the square of the number of shafts, and is about 500 MB for 4,000.
 - Checked on every call: that reducing a fraction leaves no remainder, and that C's answers are finite and not negative. The C code runs in a sandbox.
