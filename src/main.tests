@@ -175,6 +175,37 @@ test "a bearing at the edge of the tolerance is named" with scenarios {
   })
 }
 
+// The turbine's gears, with no bearings.
+fn turbine_with(bearings: Str) -> Text {
+  gears = turbine.lines().filter(line => not line.starts_with("bearing")).join("\n")
+  "{gears}\n{bearings}\n"
+}
+
+// Rounding changes none of this train's ratios.
+fn whole_ratios_with(bearings: Str) -> Text {
+  turbine_with(bearings)
+    .replace("teeth 99", "teeth 100")
+    .replace("teeth 39", "teeth 40")
+    .replace("teeth 21", "teeth 20")
+    .replace("teeth 82", "teeth 80")
+    .replace("teeth 23", "teeth 20")
+}
+
+const sizes = "rollers 16 diameter 20 pitch 160 angle 0"
+
+test "a bearing between two shafts isn't changed if no ratio is" with scenarios {
+  with_tool(() => {
+    write_file("t", whole_ratios_with("bearing tube on low in rotor {sizes}"))
+    expect run_command("label t - --rpm 18 --tolerance 0.25%", input: "10.5\n") == printed("""
+      10.5 Hz: identified
+        old    bearing tube  outer race (BPFO)  10.5000 Hz
+        exact  bearing tube  outer race (BPFO)  10.5000 Hz
+
+      1 peak: 0 changed, 0 ambiguous, 0 unidentified
+      """)
+  })
+}
+
 test "peaks keep their order and their repeats, and there may be none" with scenarios {
   with_tool(() => {
     expect row(label_turbine("78\n7.7e1\n78").stdout, "7").lines()
