@@ -21,6 +21,16 @@ test "the old method multiplies ratios that have been rounded" {
   ]
 }
 
+const sizes = "rollers 9 diameter 8 pitch 39 angle 0"
+
+// A bearing between each two of the layout's shafts and the housing, in either order.
+fn every_bearing() -> Text {
+  shafts = ["housing", "rotor", "planets", "low", "middle", "high"]
+  shafts
+    .flat_map(a => shafts.filter(b => b != a).map(b => "bearing {a}-{b} on {a} in {b} {sizes}"))
+    .join("\n")
+}
+
 type Tenths = Int where 11 <= it <= 60
 type Planets = Int where 1 <= it <= 7
 
@@ -32,14 +42,16 @@ test "the methods agree on every signal if rounding changes no ratio" (
   high: Tenths,
   planets: Planets,
 ) {
-  text = turbine
+  // An internal gear reverses the shafts after it.
+  (low_kind, middle_kind) = (each("", " internal"), each("", " internal"))
+  text = "{turbine}{every_bearing()}"
     .replace("copies 3", "copies {planets}")
     .replace("housing teeth 99", "housing teeth {planet * sun}")
     .replace("planets teeth 39", "planets teeth {10 * sun}")
     .replace("low teeth 21\n", "low teeth {10 * planet}\n")
-    .replace("low teeth 82\n", "low teeth {2 * middle}\n")
+    .replace("low teeth 82\n", "low teeth {2 * middle}{low_kind}\n")
     .replace("middle teeth 23", "middle teeth 20")
-    .replace("middle teeth 88", "middle teeth {3 * high}")
+    .replace("middle teeth 88", "middle teeth {3 * high}{middle_kind}")
     .replace("high teeth 22", "high teeth 30")
   (old_signals, exact_signals) = both_methods(text)
   expect old_signals == exact_signals
@@ -56,8 +68,6 @@ test "the old method knows nothing of parts outside its layout" {
     """
   expect both_methods(extended).0 == both_methods(turbine).0
 }
-
-const sizes = "rollers 9 diameter 8 pitch 39 angle 0"
 
 test "it doesn't matter which of a bearing's races is named first" {
   (shaft, carrier) = each(("high", "housing"), ("rotor", "housing"), ("planets", "rotor"))

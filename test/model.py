@@ -54,11 +54,11 @@ class Train:
         self.meshes.append(Mesh(first, second, frame))
         self.lines.append(f"mesh {first.name} {second.name}")
 
-    def add_bearing(self):
+    def add_bearing(self, races=None):
         shaft = random.choice(list(self.carriers))
         other = random.choice([each for each in [HOUSING, *self.carriers] if each != shaft])
         carrier = self.carriers[shaft]
-        races = random.choice([(shaft, carrier), (carrier, shaft), (shaft, other)])
+        races = races or random.choice([(shaft, carrier), (carrier, shaft), (shaft, other)])
         place = f"{races[0]} in {races[1]}"
         if races == (shaft, carrier) and random.random() < 0.7:
             place = shaft
@@ -152,15 +152,16 @@ def any_turbine():
         train.add_shaft(shaft)
     train.set_input("rotor")
 
-    def gear(name, shaft, count=1):
+    def gear(name, shaft, count=1, is_internal=False):
         teeth = random.choice([20, 40, random.randint(17, 99)])  # 20 and 40 often make a tie.
-        return train.add_gear(Gear(name, shaft, teeth, False, count))
+        return train.add_gear(Gear(name, shaft, teeth + 100 * is_internal, is_internal, count))
 
     ring = train.add_gear(Gear("ring", HOUSING, random.randint(100, 140), True, 1))
     planet, sun = gear("planet", "planets", planets), gear("sun", "low")
-    low, middle_pinion = gear("low", "low"), gear("middle-pinion", "middle")
+    low = gear("low", "low", is_internal=random.random() < 0.15)
+    middle_pinion = gear("middle-pinion", "middle")
     middle = gear("middle", "middle") if random.random() < 0.8 else middle_pinion
-    high = gear("high", "high")
+    high = gear("high", "high", is_internal=random.random() < 0.15)
     train.layout = [ring, planet, sun, low, middle_pinion, middle, high]
     train.lines.append("old-layout " + " ".join(each.name for each in train.layout))
 
@@ -173,6 +174,8 @@ def any_turbine():
         train.add_mesh(middle, gear("pump", "pump", 2), HOUSING)
     for _ in range(random.randint(0, 5)):
         train.add_bearing()
+    train.add_bearing(random.sample([HOUSING, *train.carriers], 2))
+    train.add_bearing(random.sample(["low", "high"], 2))  # These sometimes turn as one.
     return train
 
 
@@ -182,14 +185,19 @@ def nameplate(driver, driven):
     return Fraction(math.floor(tenths + Fraction(1, 2)), 10)
 
 
-def old_signals(train, input_hertz):
+def old_signals(train, exact_speeds, input_hertz):
     """The exact method's formulas at rounded speeds, for the parts of the layout alone."""
     ring, planet, sun, low, middle_pinion, middle, high = train.layout
-    speeds = {HOUSING: 0, "rotor": 1, "pump": 0}
-    speeds["planets"] = 1 + nameplate(ring, planet)
-    speeds["low"] = 1 + nameplate(ring, sun)
-    speeds["middle"] = speeds["low"] * nameplate(low, middle_pinion)
-    speeds["high"] = speeds["middle"] * nameplate(middle, high)
+    spins = {"rotor": 1, "planets": nameplate(ring, planet), "low": 1 + nameplate(ring, sun)}
+    spins["middle"] = spins["low"] * nameplate(low, middle_pinion)
+    spins["high"] = spins["middle"] * nameplate(middle, high)
+
+    # Each shaft turns on its carrier in the direction that the exact method gives it.
+    speeds = {HOUSING: 0, "pump": 0}
+    for shaft, spin in spins.items():
+        carrier = train.carriers[shaft]
+        is_forward = exact_speeds[shaft] > exact_speeds[carrier]
+        speeds[shaft] = speeds[carrier] + (spin if is_forward else -spin)
     signals = exact_signals(train, speeds, input_hertz)
 
     # With rounded speeds, a mesh's two gears disagree, and the old module goes by the driving one.
@@ -198,8 +206,9 @@ def old_signals(train, input_hertz):
         hertz = abs(speeds[driver.shaft] - speeds[frame]) * driver.teeth * input_hertz
         signals[f"mesh {first.name} with {second.name}", "meshing"] = hertz
 
-    known = [{shaft, carrier} for shaft, carrier in train.carriers.items() if shaft != "pump"]
-    unknown = [f"bearing {each.name}" for each in train.bearings if set(each.races) not in known]
+    for _, (a, b), _ in train.bearings:
+        seen["races that turn opposite ways"] += speeds[a] * speeds[b] < 0
+    unknown = [f"bearing {each.name}" for each in train.bearings if "pump" in each.races]
     seen["a bearing that only the exact method knows"] += len(unknown)
     return {
         (part, cause): hertz
@@ -275,7 +284,9 @@ def check_frequencies(rpm, exact, old):
     for key, hertz in exact.items():
         rows.append([*key, fixed(hertz)])
         if key in old:
-            rows[-1] += [fixed(old[key]), fixed((old[key] / hertz - 1) * 100, 2) + "%"]
+            error = [fixed((old[key] / hertz - 1) * 100, 2) + "%"] if hertz else []
+            rows[-1] += [fixed(old[key]), *error]
+            seen["an old frequency whose exact one is 0"] += not hertz
     footer = [] if old else [[""], *NO_OLD_METHOD]
     expect(run("frequencies", "train", "--rpm", rpm), (0, rows + footer, ""))
 
@@ -349,7 +360,7 @@ def check(train):
 
     rpm = random.choice(["18", "12.1", "1.5e3"])
     exact = exact_signals(train, speeds, Fraction(rpm) / 60)
-    old = old_signals(train, Fraction(rpm) / 60) if train.layout else {}
+    old = old_signals(train, speeds, Fraction(rpm) / 60) if train.layout else {}
     check_ratios(train, speeds)
     check_frequencies(rpm, exact, old)
     check_labels(rpm, exact, old)
@@ -370,6 +381,8 @@ CASES = [
     "copies that take no part",
     "a ratio that's a tie",
     "a bearing that only the exact method knows",
+    "races that turn opposite ways",
+    "an old frequency whose exact one is 0",
     "three parts fit",
     "identified",
     "unidentified",
