@@ -6,7 +6,7 @@
 3. A train that can turn, in just one way, is never called locked or undetermined.
 4. Every part that fits a peak within my tolerance and harmonics is named, and no other.
 5. A peak is reported as changed exactly when the two methods blame different parts, and as ambiguous exactly when a method blames several.
-6. Both methods use the old module's bearing formulas, so only the speed ratios can make them disagree about a bearing that both of them cover.
+6. Both methods use the old module's bearing formulas, so only the speed ratios can make them disagree about a bearing whose races are on the old layout's shafts or the housing.
 7. I'm warned of exactly the planetary tooth counts that are more than 4 out, and a warning never changes a speed, a label or the exit code.
 
 ## Other rules
@@ -23,7 +23,9 @@
 - A mesh is refused if both gears are on one shaft or both are internal, if an internal gear has no more teeth than its mate, if the gears orbit on unrelated carriers, or if neither one's copies are a multiple of the other's. No mesh is refused for any other misfit.
 - The old module knows one planetary stage with a fixed ring, followed by two parallel stages. It rounds each ratio to one decimal place, and a tie goes up, so 85/20 is 4.3. Any other train is labeled by the exact method alone.
 - The old layout needs the rotor as its input, so `--rpm` can be the generator's speed only without it. Of its shafts, only the planets can have copies.
-- An `old-layout` line whose gears don't have that layout is refused. The old method has no frequency for a part outside the layout, or for a bearing between two shafts of which neither carries the other, so a peak that fits one is changed.
+- An `old-layout` line whose gears don't have that layout is refused. The old method has no frequency for a part outside the layout, or for a bearing with a race on a shaft outside it, so a peak that fits one is changed.
+- By the old method, each of the layout's five shafts turns on its carrier at the rounded speed, in the direction that the exact method gives it. So a planet's speed in the housing combines the rotor's with its own. A bearing goes by the speed between its races, and if they turn opposite ways, their speeds add.
+- Where an exact frequency is 0, `frequencies` prints the old one and leaves "old error" empty.
 - A bearing `on A in B` is the same as one `on B in A`, by both methods.
 - A cage's frequency is relative to the outer race, whichever race turns. So seen from its pin, the cage of a planet's bearing usually runs at the planet's speed less that.
 - The tolerance is a percentage of the measured peak, or a number of hertz. A frequency exactly at the limit fits.

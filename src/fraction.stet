@@ -136,6 +136,11 @@ pub fn Fraction.div(self, other: Fraction) -> Fraction {
   Fraction.of(@numerator.mul(other.denominator), @denominator.mul(other.numerator))
 }
 
+pub fn Fraction.add(self, other: Fraction) -> Fraction {
+  sum = @numerator.mul(other.denominator).add(other.numerator.mul(@denominator))
+  Fraction.of(sum, @denominator.mul(other.denominator))
+}
+
 pub fn Fraction.sub(self, other: Fraction) -> Fraction {
   difference = @numerator.mul(other.denominator).sub(other.numerator.mul(@denominator))
   Fraction.of(difference, @denominator.mul(other.denominator))

@@ -15,6 +15,7 @@ test "arithmetic follows the school rules" (a: i16, b: Divisor, c: Divisor, d: D
   expect left.mul(right) == ratio(Int(a) * c, Int(b) * d)
   expect left.times(c) == ratio(Int(a) * c, b)
   expect left.div(right) == ratio(Int(a) * d, Int(b) * c)
+  expect left.add(right) == ratio(Int(a) * d + Int(c) * b, Int(b) * d)
   expect left.sub(right) == ratio(Int(a) * d - Int(c) * b, Int(b) * d)
   expect left.abs() == ratio(Int(a).abs(), Int(b).abs())
 }

@@ -43,12 +43,12 @@ pub fn Gearbox.exact_signals(self, rpm: Rpm) -> List<Signal> {
 pub fn Gearbox.old_signals(self, rpm: Rpm) -> List<Signal>? {
   claim (result is none) == (@train.old_layout is none)
   claim if result is some(given) {
-    last old_method.rounded(declared, layout, hertz) returned found
-      and identical((declared, hertz, found), (@train, rpm.hertz, given))
+    last old_method.rounded(declared, solved, layout, hertz) returned found
+      and identical((declared, solved, hertz, found), (@train, @speeds, rpm.hertz, given))
       and @train.old_layout == layout
   }
 
-  old_method.rounded(@train, try @train.old_layout, rpm.hertz)
+  old_method.rounded(@train, @speeds, try @train.old_layout, rpm.hertz)
 }
 
 fn explain(train: Train, problem: Unsolvable) -> Text {

@@ -1,10 +1,11 @@
 // The frequencies that the old module gives, for a train that has the layout it was written for.
 import ./axes { are_in_order, carrier_of }
 import ./fraction { Fraction }
-import ./old_module { GearboxOrders, OldModule }
+import ./old_module { GearboxOrders, OldModule, Order }
 import ./rates
 import ./signals { Signal, bearing_faults, has_every_fault, meshing, rotation, scaled, tooth }
-import ./train { Bearing, OldLayout, Shaft, ShaftId, Train }
+import ./speeds { Speeds }
+import ./train { Bearing, OldLayout, Shaft, ShaftId, Train, housing }
 
 spec fn main_shafts(train: Train, layout: OldLayout) -> [ShaftId] {
   [
@@ -24,7 +25,13 @@ spec fn holds(bearing: Bearing, shafts: [Shaft], shaft: Int) -> Bool {
 }
 
 // Parts outside the layout, such as a pump that's driven from one of its shafts, have no signals.
-pub fn rounded(train: Train, layout: OldLayout, input_hertz: Fraction) -> List<Signal> {
+// Only the shafts' directions are taken from `speeds`, since the old module gives none.
+pub fn rounded(
+  train: Train,
+  speeds: Speeds,
+  layout: OldLayout,
+  input_hertz: Fraction,
+) -> List<Signal> {
   proved require are_in_order(train.shafts)
 
   // A bearing on one of the layout's shafts has the same four formulas as by the exact method, at
@@ -44,27 +51,49 @@ pub fn rounded(train: Train, layout: OldLayout, input_hertz: Fraction) -> List<S
   }
 
   orders = OldModule.gearbox(layout.teeth(), train.shafts[layout.planet.shaft].copies)
-  shaft_hertz = Map.of_pairs([
-    (train.input, scaled(orders.rotor, input_hertz)),
-    (layout.planet.shaft, scaled(orders.planet_spin, input_hertz)),
-    (layout.sun.shaft, scaled(orders.low_shaft, input_hertz)),
-    (layout.middle_pinion.shaft, scaled(orders.middle_shaft, input_hertz)),
-    (layout.high_pinion.shaft, scaled(orders.high_shaft, input_hertz)),
-  ])
+  spins = [
+    (train.input, orders.rotor),
+    (layout.planet.shaft, orders.planet_spin),
+    (layout.sun.shaft, orders.low_shaft),
+    (layout.middle_pinion.shaft, orders.middle_shaft),
+    (layout.high_pinion.shaft, orders.high_shaft),
+  ]
+  ratios = Ratios.of(spins, train.shafts, speeds)
 
   var found = List<Signal>()
-  for shaft, hertz in shaft_hertz { found.push(rotation(train.shafts[shaft], hertz)) }
-  prove every shaft in main_shafts(train, layout) {
-    shaft_hertz.get(shaft) is some(hertz) and any turning in found {
-      turning.part.kind is :shaft
-        and turning.part.name == train.shafts[shaft].name
-        and turning.hertz == hertz
-    }
+  for (id, _) in spins {
+    shaft = train.shafts[id]
+    hertz = ratios.hertz(id, shaft.carrier, input_hertz) else panic("the layout was checked")
+    found.push(rotation(shaft, hertz))
   }
 
   found.append(contact_signals(train, layout, orders, input_hertz))
-  found.append(bearing_signals(train, shaft_hertz))
+  found.append(bearing_signals(train, ratios, input_hertz))
   found
+}
+
+// How many times each shaft that the old method knows turns in the housing, in one turn of the
+// input. It's negative if that's the other way.
+type Ratios { by_shaft: Map<ShaftId, Fraction> }
+
+// `spins` has each shaft's order on its own carrier, with a carrier before the shafts on it.
+fn Ratios.of(spins: [(ShaftId, Order)], shafts: [Shaft], speeds: Speeds) -> Ratios {
+  var by_shaft = Map.of_pairs([(housing, Fraction.whole(0))])
+  for (shaft, order) in spins {
+    carrier = shafts[shaft].carrier
+    carried = by_shaft.get(carrier) else panic("the layout was checked")
+    direction = Fraction.whole(if speeds.ratio(shaft, carrier).is_negative() { -1 } else { 1 })
+    by_shaft[shaft] = carried.add(scaled(order, direction))
+  }
+
+  Ratios { by_shaft }
+}
+
+// How many times a second `shaft` turns, in either direction, as seen from `frame`. It's none if
+// either is outside the layout.
+fn Ratios.hertz(self, shaft: ShaftId, frame: ShaftId, input_hertz: Fraction) -> Fraction? {
+  ratio = (try @by_shaft.get(shaft)).sub(try @by_shaft.get(frame))
+  ratio.abs().mul(input_hertz)
 }
 
 fn contact_signals(
@@ -104,22 +133,10 @@ fn contact_signals(
   found
 }
 
-// `shaft_hertz` has the speed of each of the layout's shafts, against its own carrier.
-fn bearing_signals(train: Train, shaft_hertz: Map<ShaftId, Fraction>) -> List<Signal> {
-  claim every bearing in train.bearings {
-    if bearing.carried_shaft(train.shafts) is some(shaft)
-        and shaft_hertz.get(shaft) is some(hertz) {
-      any OldModule.bearing(geometry) returned orders {
-        identical(geometry, bearing.geometry)
-          and has_every_fault(result, bearing.name, orders, rates.of(hertz))
-      }
-    }
-  }
-
+fn bearing_signals(train: Train, ratios: Ratios, input_hertz: Fraction) -> List<Signal> {
   var found = List<Signal>()
   for bearing in train.bearings {
-    shaft = bearing.carried_shaft(train.shafts) else continue
-    hertz = shaft_hertz.get(shaft) else continue
+    hertz = ratios.hertz(bearing.shaft, bearing.support, input_hertz) else continue
     found.append(bearing_faults(bearing, hertz))
   }
 

@@ -1,4 +1,3 @@
-import ./speeds
 import ./train_file
 
 const turbine: Str = embed "../examples/turbine.train"
@@ -6,8 +5,8 @@ const turbine: Str = embed "../examples/turbine.train"
 fn both_methods(text: Str) -> (List<Signal>, List<Signal>) {
   parsed = train_file.parse(text)
   layout = parsed.old_layout else panic("the test declares one")
-  hertz = Fraction.whole(1)
-  (rounded(parsed, layout, hertz), signals.exact(parsed, speeds.solve(parsed), hertz))
+  (solved, hertz) = (speeds.solve(parsed), Fraction.whole(1))
+  (rounded(parsed, solved, layout, hertz), signals.exact(parsed, solved, hertz))
 }
 
 test "the old method multiplies ratios that have been rounded" {
@@ -64,7 +63,7 @@ test "the old method knows nothing of parts outside its layout" {
     gear pump on pump teeth 31
     mesh middle-gear pump
     bearing pump on pump rollers 9 diameter 8 pitch 39 angle 0
-    bearing pilot on low in rotor rollers 9 diameter 8 pitch 39 angle 0
+    bearing pilot on low in pump rollers 9 diameter 8 pitch 39 angle 0
     """
   expect both_methods(extended).0 == both_methods(turbine).0
 }
@@ -77,9 +76,15 @@ test "it doesn't matter which of a bearing's races is named first" {
   expect both_methods("{turbine}bearing b on {carrier} in {shaft} {sizes}") == usual
 }
 
+test "a ratio that rounds to 0 leaves a bearing with the speed of its other race" {
+  slowed = turbine.replace("high teeth 22", "high teeth 2000")
+  (old_signals, _) = both_methods("{slowed}bearing b on high in middle {sizes}")
+  expect old_signals == both_methods("{slowed}bearing b on middle {sizes}").0
+}
+
 test "a bearing that the old method doesn't know takes nothing from those after it" {
   pump = "{turbine}shaft pump\ngear pump on pump teeth 31\nmesh middle-gear pump\n"
-  unknown = each("low in rotor", "rotor in low", "planets in housing", "pump", "housing in pump")
+  unknown = each("low in pump", "pump in low", "planets in pump", "pump", "housing in pump")
   last = "bearing last on low {sizes}"
   (old_signals, _) = both_methods("{pump}bearing unknown on {unknown} {sizes}\n{last}")
   expect old_signals.count(signal => signal.part.name == "last") == 4

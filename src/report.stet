@@ -36,7 +36,8 @@ pub fn frequencies(gearbox: Gearbox, rpm: Rpm) -> Text {
     if old_signals is some(known)
         and known.first_where(other => other.part == signal.part and other.cause == signal.cause)
           is some(rounded) {
-      row.append([rounded.hertz.to_fixed(places), percent_error(rounded.hertz, signal.hertz)])
+      row.push(rounded.hertz.to_fixed(places))
+      if not signal.hertz.is_zero() { row.push(percent_error(rounded.hertz, signal.hertz)) }
     }
 
     rows.push(row)

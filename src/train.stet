@@ -45,14 +45,6 @@ pub fn Mesh.joins(self, a: Gear, b: Gear) -> Bool {
   (@first == a and @second == b) or (@first == b and @second == a)
 }
 
-// The shaft that this bearing holds in its carrier, whichever race was named first. It's none if
-// neither shaft carries the other.
-pub fn Bearing.carried_shaft(self, shafts: [Shaft]) -> ShaftId? {
-  if shafts[@shaft].carrier == @support { return @shaft }
-  if shafts[@support].carrier == @shaft { return @support }
-  none
-}
-
 // Finds the shaft from which the axes of both `a` and `b` stand still. If there's none, gears on
 // them can't stay in contact.
 pub fn common_frame(shafts: [Shaft], a: ShaftId, b: ShaftId) -> ShaftId? {
