@@ -28,6 +28,20 @@ pub spec fn Fraction.is_product(self, a: Fraction, b: Fraction) -> Bool {
   )
 }
 
+pub spec fn Fraction.is_sum(self, a: Fraction, b: Fraction) -> Bool {
+  @is_quotient(
+    a.numerator.value() * b.denominator.value() + b.numerator.value() * a.denominator.value(),
+    a.denominator.value() * b.denominator.value(),
+  )
+}
+
+pub spec fn Fraction.is_difference(self, a: Fraction, b: Fraction) -> Bool {
+  @is_quotient(
+    a.numerator.value() * b.denominator.value() - b.numerator.value() * a.denominator.value(),
+    a.denominator.value() * b.denominator.value(),
+  )
+}
+
 // Divides by a number that's known to be a factor.
 pub fn divide_exactly(number: Integer, factor: Integer) -> Integer {
   claim factor.value() != 0 and result.value() * factor.value() == number.value()
@@ -137,11 +151,15 @@ pub fn Fraction.div(self, other: Fraction) -> Fraction {
 }
 
 pub fn Fraction.add(self, other: Fraction) -> Fraction {
+  claim result.is_sum(self, other)
+
   sum = @numerator.mul(other.denominator).add(other.numerator.mul(@denominator))
   Fraction.of(sum, @denominator.mul(other.denominator))
 }
 
 pub fn Fraction.sub(self, other: Fraction) -> Fraction {
+  claim result.is_difference(self, other)
+
   difference = @numerator.mul(other.denominator).sub(other.numerator.mul(@denominator))
   Fraction.of(difference, @denominator.mul(other.denominator))
 }

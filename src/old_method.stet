@@ -1,8 +1,10 @@
 // The frequencies that the old module gives, for a train that has the layout it was written for.
+part proofs/old_method
+
 import ./axes { are_in_order, carrier_of }
 import ./fraction { Fraction }
 import ./old_module { GearboxOrders, OldModule, Order }
-import ./rates
+import ./rates { Rate }
 import ./signals { Signal, bearing_faults, has_every_fault, meshing, rotation, scaled, tooth }
 import ./speeds { Speeds }
 import ./train { Bearing, OldLayout, Shaft, ShaftId, Train, housing }
@@ -24,6 +26,21 @@ spec fn holds(bearing: Bearing, shafts: [Shaft], shaft: Int) -> Bool {
     or (bearing.shaft == carrier and bearing.support == shaft)
 }
 
+// Whether each of the bearing's races is on one of the layout's shafts, or on the housing.
+spec fn is_within(bearing: Bearing, train: Train, layout: OldLayout) -> Bool {
+  every race in [bearing.shaft, bearing.support] {
+    race == housing or main_shafts(train, layout).has(race)
+  }
+}
+
+// Whether each shaft's order is its exact speed on its carrier, so that rounding changed no ratio.
+spec fn are_exact(spins: [(ShaftId, Order)], shafts: [Shaft], speeds: Speeds) -> Bool {
+  every spin in spins {
+    Fraction.of_float(spin.1) is some(order)
+      and rates.turns(speeds, spin.0, carrier_of(shafts, spin.0)).equals(order)
+  }
+}
+
 // Parts outside the layout, such as a pump that's driven from one of its shafts, have no signals.
 // Only the shafts' directions are taken from `speeds`, since the old module gives none.
 pub fn rounded(
@@ -34,8 +51,37 @@ pub fn rounded(
 ) -> List<Signal> {
   proved require are_in_order(train.shafts)
 
-  // A bearing on one of the layout's shafts has the same four formulas as by the exact method, at
-  // the speed that this method gives that shaft.
+  // Every bearing within the layout has the four formulas, at the speed between its races.
+  claim last Ratios.of(_, _, _) returned ratios and every bearing in train.bearings {
+    if is_within(bearing, train, layout) {
+      race = ratios.turns(bearing.shaft, bearing.support).scaled(input_hertz)
+      any OldModule.bearing(geometry) returned orders {
+        identical(geometry, bearing.geometry)
+          and has_every_fault(result, bearing.name, orders, race)
+      }
+    }
+  }
+
+  // Only the ratios can make the methods disagree about it. If rounding changes none, it has the
+  // frequencies that `signals.exact` gives it.
+  claim last OldModule.gearbox returned gearbox
+    and if are_exact(spins_of(train, layout, gearbox), train.shafts, speeds) {
+      every bearing in train.bearings {
+        if is_within(bearing, train, layout) {
+          any OldModule.bearing(geometry) returned orders {
+            identical(geometry, bearing.geometry)
+              and has_every_fault(
+                result,
+                bearing.name,
+                orders,
+                rates.turns(speeds, bearing.shaft, bearing.support).scaled(input_hertz),
+              )
+          }
+        }
+      }
+    }
+
+  // If it holds a shaft in its carrier, it's at the speed that this method gives that shaft.
   claim every bearing in train.bearings {
     every shaft in main_shafts(train, layout) {
       if holds(bearing, train.shafts, shaft) {
@@ -51,13 +97,7 @@ pub fn rounded(
   }
 
   orders = OldModule.gearbox(layout.teeth(), train.shafts[layout.planet.shaft].copies)
-  spins = [
-    (train.input, orders.rotor),
-    (layout.planet.shaft, orders.planet_spin),
-    (layout.sun.shaft, orders.low_shaft),
-    (layout.middle_pinion.shaft, orders.middle_shaft),
-    (layout.high_pinion.shaft, orders.high_shaft),
-  ]
+  spins = spins_of(train, layout, orders)
   ratios = Ratios.of(spins, train.shafts, speeds)
 
   var found = List<Signal>()
@@ -67,33 +107,119 @@ pub fn rounded(
     found.push(rotation(shaft, hertz))
   }
 
+  prove every shaft in main_shafts(train, layout) {
+    carrier = carrier_of(train.shafts, shaft)
+    ratios.has_both(shaft, carrier) and any turning in found {
+      turning.part.kind is :shaft
+        and turning.part.name == train.shafts[shaft].name
+        and ratios.gives(rates.of(turning.hertz), shaft, carrier, input_hertz)
+        and ratios.gives(rates.of(turning.hertz), carrier, shaft, input_hertz)
+    }
+  }
+
+  prove every bearing in train.bearings {
+    if is_within(bearing, train, layout) {
+      ratios.has_both(bearing.shaft, bearing.support)
+        and ratios.gives(
+          ratios.turns(bearing.shaft, bearing.support).scaled(input_hertz),
+          bearing.shaft,
+          bearing.support,
+          input_hertz,
+        )
+    }
+  }
+
+  prove every bearing in train.bearings {
+    if is_within(bearing, train, layout) and are_exact(spins, train.shafts, speeds) {
+      race = rates.turns(speeds, bearing.shaft, bearing.support).scaled(input_hertz)
+      ratios.gives(race, bearing.shaft, bearing.support, input_hertz)
+    }
+  } by {
+    gives_exact_speed(ratios, speeds, bearing.shaft, bearing.support, input_hertz)
+  }
+
   found.append(contact_signals(train, layout, orders, input_hertz))
   found.append(bearing_signals(train, ratios, input_hertz))
   found
+}
+
+// Each of the layout's shafts, with its order on its own carrier.
+fn spins_of(train: Train, layout: OldLayout, orders: GearboxOrders) -> List<(ShaftId, Order)> {
+  [
+    (train.input, orders.rotor),
+    (layout.planet.shaft, orders.planet_spin),
+    (layout.sun.shaft, orders.low_shaft),
+    (layout.middle_pinion.shaft, orders.middle_shaft),
+    (layout.high_pinion.shaft, orders.high_shaft),
+  ]
 }
 
 // How many times each shaft that the old method knows turns in the housing, in one turn of the
 // input. It's negative if that's the other way.
 type Ratios { by_shaft: Map<ShaftId, Fraction> }
 
-// `spins` has each shaft's order on its own carrier, with a carrier before the shafts on it.
+// How many times `shaft` turns against `frame`, in either direction, in one turn of the input.
+spec fn Ratios.turns(self, shaft: ShaftId, frame: ShaftId) -> Rate {
+  a = @by_shaft.get(shaft) else return Rate { above: 0, below: 0 }
+  b = @by_shaft.get(frame) else return Rate { above: 0, below: 0 }
+  rates.gap(a, b)
+}
+
+// A carrier has to come before the shafts on it.
 fn Ratios.of(spins: [(ShaftId, Order)], shafts: [Shaft], speeds: Speeds) -> Ratios {
+  spec is_unrounded = speeds.motion().speed(speeds.input) != 0 and are_exact(spins, shafts, speeds)
+  claim result.by_shaft.has(housing) and every spin in spins { result.by_shaft.has(spin.0) }
+  claim if is_unrounded { result.are_exact(speeds) }
+
   var by_shaft = Map.of_pairs([(housing, Fraction.whole(0))])
   for (shaft, order) in spins {
+    invariant if is_unrounded {
+      every known, ratio in by_shaft { is_exact(ratio, speeds, known, housing) }
+    }
+
     carrier = shafts[shaft].carrier
     carried = by_shaft.get(carrier) else panic("the layout was checked")
-    direction = Fraction.whole(if speeds.ratio(shaft, carrier).is_negative() { -1 } else { 1 })
-    by_shaft[shaft] = carried.add(scaled(order, direction))
+    spin = directed(order, speeds, shaft, carrier)
+    ratio = carried.add(spin)
+    proof speeds_add(carried, spin, ratio, speeds, shaft, carrier)
+    by_shaft[shaft] = ratio
   }
 
   Ratios { by_shaft }
 }
 
+// The shaft's order on its carrier, made negative if it turns the other way from the input.
+fn directed(order: Order, speeds: Speeds, shaft: ShaftId, carrier: ShaftId) -> Fraction {
+  claim if Fraction.of_float(order) is some(turns)
+      and rates.turns(speeds, shaft, carrier).equals(turns) {
+    is_exact(result, speeds, shaft, carrier)
+  }
+
+  turns = Fraction.of_float(order) else panic("an order is finite")
+  exact = speeds.ratio(shaft, carrier)
+  spin = turns.times(if exact.is_positive() { 1 } else { -1 })
+  proof keeps_direction(exact, turns, spin, speeds, shaft, carrier)
+  spin
+}
+
 // How many times a second `shaft` turns, in either direction, as seen from `frame`. It's none if
 // either is outside the layout.
 fn Ratios.hertz(self, shaft: ShaftId, frame: ShaftId, input_hertz: Fraction) -> Fraction? {
-  ratio = (try @by_shaft.get(shaft)).sub(try @by_shaft.get(frame))
-  ratio.abs().mul(input_hertz)
+  claim (result is not none) == @has_both(shaft, frame)
+  claim if result is some(hertz) {
+    @gives(rates.of(hertz), shaft, frame, input_hertz)
+      and @gives(rates.of(hertz), frame, shaft, input_hertz)
+      and every rate: Rate {
+        if @gives(rate, shaft, frame, input_hertz) { rate.equals(hertz) }
+      }
+  }
+
+  ratio = (try @by_shaft.get(shaft)).sub(try @by_shaft.get(frame)).abs()
+  prove @turns(shaft, frame).equals(ratio)
+  hertz = ratio.mul(input_hertz)
+  proof rates.rate_of_product(@turns(shaft, frame), ratio, input_hertz, hertz)
+  proof gives_only(self, hertz, shaft, frame, input_hertz)
+  hertz
 }
 
 fn contact_signals(
@@ -134,10 +260,31 @@ fn contact_signals(
 }
 
 fn bearing_signals(train: Train, ratios: Ratios, input_hertz: Fraction) -> List<Signal> {
+  claim every bearing in train.bearings {
+    if ratios.has_both(bearing.shaft, bearing.support) {
+      any OldModule.bearing(geometry) returned orders {
+        identical(geometry, bearing.geometry) and every race: Rate {
+          if ratios.gives(race, bearing.shaft, bearing.support, input_hertz) {
+            has_every_fault(result, bearing.name, orders, race)
+          }
+        }
+      }
+    }
+  }
+
   var found = List<Signal>()
   for bearing in train.bearings {
     hertz = ratios.hertz(bearing.shaft, bearing.support, input_hertz) else continue
-    found.append(bearing_faults(bearing, hertz))
+    faults = bearing_faults(bearing, hertz)
+    prove any OldModule.bearing(geometry) returned orders {
+      identical(geometry, bearing.geometry) and every race: Rate {
+        if ratios.gives(race, bearing.shaft, bearing.support, input_hertz) {
+          has_every_fault(faults, bearing.name, orders, race)
+        }
+      }
+    }
+
+    found.append(faults)
   }
 
   found

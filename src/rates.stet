@@ -28,6 +28,35 @@ pub spec fn turns(speeds: Speeds, shaft: Int, frame: Int) -> Rate {
   }
 }
 
+// How far apart two numbers are.
+pub spec fn gap(a: Fraction, b: Fraction) -> Rate {
+  Rate {
+    above: (
+      a.numerator.value() * b.denominator.value() - b.numerator.value() * a.denominator.value()
+    ).abs(),
+    below: a.denominator.value() * b.denominator.value(),
+  }
+}
+
+pub spec fn Rate.is_same(self, other: Rate) -> Bool {
+  @below != 0 and other.below != 0 and @above * other.below == other.above * @below
+}
+
+pub proof fn gap_of_quotients(a: Fraction, b: Fraction, x: Int, y: Int, below: Int) {
+  require below != 0, a.is_quotient(x, below), b.is_quotient(y, below)
+  claim gap(a, b).is_same(Rate { above: (x - y).abs(), below: below.abs() })
+}
+
+pub proof fn same_when_scaled(a: Rate, b: Rate, factor: Fraction) {
+  require a.is_same(b)
+  claim a.scaled(factor).is_same(b.scaled(factor))
+}
+
+pub proof fn equal_if_same(a: Rate, b: Rate, number: Fraction) {
+  require a.is_same(b), b.equals(number)
+  claim a.equals(number)
+}
+
 pub proof fn rate_of_product(rate: Rate, number: Fraction, factor: Fraction, product: Fraction) {
   require rate.equals(number), product.is_product(number, factor)
   claim rate.scaled(factor).equals(product)
@@ -37,4 +66,9 @@ pub proof fn rate_of_multiple(rate: Rate, number: Fraction, count: Int, multiple
   require rate.equals(number),
     multiple.is_quotient(number.numerator.value() * count, number.denominator.value())
   claim rate.times(count).equals(multiple)
+}
+
+pub proof fn quotient_of_sum(a: Fraction, b: Fraction, sum: Fraction, x: Int, y: Int, below: Int) {
+  require a.is_quotient(x, below), b.is_quotient(y, below), sum.is_sum(a, b)
+  claim sum.is_quotient(x + y, below)
 }
