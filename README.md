@@ -34,6 +34,13 @@ Write one statement on each line, and declare a name before you use it. `#` begi
 | `bearing NAME on SHAFT [in SHAFT] rollers N diameter D pitch D angle A` | A bearing between a shaft and its carrier or the housing, or else the shaft after `in`. The roller and pitch diameters are in any one unit, and the contact angle is in degrees. |
 | `old-layout RING PLANET SUN GEAR PINION GEAR PINION` | The gears of the old module's planetary stage and two parallel stages, from the rotor on. Only its planets can have copies. Without this line, only the exact method is used. |
 
+### Mistyped tooth counts
+A planetary stage's ring should have about as many teeth as its sun and two planets. If it's more than 4 out, either way, the train is still solved as declared, since real gears have shifted profiles. But each report then ends with an empty line, and a line like this for each such pair of a ring and a sun:
+
+    Check the tooth counts: ring has 99, but sun + 2 x planet is 90.
+
+This one rule can't catch every slip. It needs a ring and a sun that mesh with the same orbiting gear, and share its carrier's axis. So it misses a slip in stepped planets, in planets that mesh with each other, or in parallel stages.
+
 ## What's proved
 These hold for every input, whenever the program gives an answer.
 - **No gear slips.** The ratios are exact fractions that satisfy every mesh's equation, with the input turning and the housing still.

@@ -30,6 +30,12 @@ Labeling is cli.Cli {
   rpm as "--rpm N", tolerance as "--tolerance T", harmonics as "--harmonics N"
 }
 
+fn Command.train(self) -> cli.File {
+  match self {
+    :ratios(train) | :frequencies(train, _) | :label(train, _, _) => train
+  }
+}
+
 data Failure { exit_code: u8, message: Text }
 
 const refused: u8 = 1
@@ -59,15 +65,17 @@ fn read_peaks(file: cli.FileOrDash) -> List<Peak> {
 }
 
 fn run(command: Command) {
-  output = match command {
-    :ratios(train) => report.ratios(read_gearbox(train))
-    :frequencies(train, running) => report.frequencies(read_gearbox(train), running.rpm)
-    :label(train, peaks, labeling) => {
+  gearbox = read_gearbox(command.train())
+  listing = match command {
+    :ratios(_) => report.ratios(gearbox)
+    :frequencies(_, running) => report.frequencies(gearbox, running.rpm)
+    :label(_, peaks, labeling) => {
       criteria = Criteria { tolerance: labeling.tolerance.value, harmonics: labeling.harmonics }
-      report.labels(read_gearbox(train), labeling.rpm, read_peaks(peaks), criteria)
+      report.labels(gearbox, labeling.rpm, read_peaks(peaks), criteria)
     }
   }
 
+  output = listing + report.warnings(gearbox)
   io.with_stdout(add => add(output)) catch e {
     fail Failure { exit_code: output_lost, message: "the output is incomplete: {e}" }
   }

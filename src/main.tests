@@ -298,6 +298,142 @@ test "the old error is left empty where the exact frequency is 0" with scenarios
   })
 }
 
+test "a mistyped sun is warned of, after the usual report" with scenarios {
+  with_tool(() => {
+    write_file("t", turbine_with("").replace("teeth 21", "teeth 12"))
+    command = "label t - --rpm 18 --tolerance 0.25%"
+    expect run_command(command, input: "4.24\n537.8\n") == printed("""
+      4.24 Hz: unidentified
+        old    nothing fits
+        exact  nothing fits
+
+      537.8 Hz: unidentified
+        old    nothing fits
+        exact  nothing fits
+
+      2 peaks: 0 changed, 0 ambiguous, 2 unidentified
+
+      Check the tooth counts: ring has 99, but sun + 2 x planet is 90.
+      """)
+
+    // A refusal comes with no report, and so with no warning.
+    expect run_command(command, input: "x")
+      == stopped(1, "-: line 1: a peak must be a number of hertz above 0")
+  })
+}
+
+test "each ring that's more than 4 teeth out gets a line" with scenarios {
+  with_tool(() => {
+    write_file(
+      "t",
+      """
+        shaft arm
+        shaft planets on arm copies 3
+        shaft a
+        shaft b
+        shaft c
+        shaft d
+        input arm
+        gear planet on planets teeth 20
+        gear sun on a teeth 20
+        gear ring55 on b teeth 55 internal
+        gear ring56 on c teeth 56 internal
+        gear ring64 on housing teeth 64 internal
+        gear ring65 on d teeth 65 internal
+        mesh ring65 planet
+        mesh ring64 planet
+        mesh planet sun
+        mesh planet ring56
+        mesh planet ring55
+        """,
+    )
+    expect run_command("ratios t") == printed("""
+      shaft    seen from  ratio    about
+      arm      housing        1   1.0000
+      planets  housing    -11/5  -2.2000
+      planets  arm        -16/5  -3.2000
+      a        housing     21/5   4.2000
+      b        housing    -9/55  -0.1636
+      c        housing     -1/7  -0.1429
+      d        housing     1/65   0.0154
+
+      Check the tooth counts: ring65 has 65, but sun + 2 x planet is 60.
+      Check the tooth counts: ring55 has 55, but sun + 2 x planet is 60.
+      """)
+  })
+}
+
+test "stepped planets, and planets that mesh with each other, aren't checked" with scenarios {
+  with_tool(() => {
+    write_file(
+      "t",
+      """
+        shaft arm
+        shaft stepped on arm copies 3
+        shaft idlers on arm copies 3
+        shaft out
+        shaft drum
+        input arm
+        gear ring on housing teeth 100 internal
+        gear small on stepped teeth 20
+        gear large on stepped teeth 55
+        gear sun on out teeth 25
+        gear idler on idlers teeth 15
+        gear drum-ring on drum teeth 110 internal
+        mesh ring small
+        mesh large sun
+        mesh small idler
+        mesh idler drum-ring
+        """,
+    )
+    expect run_command("ratios t") == printed("""
+      shaft    seen from  ratio    about
+      arm      housing        1   1.0000
+      stepped  housing       -4  -4.0000
+      stepped  arm           -5  -5.0000
+      idlers   housing     23/3   7.6667
+      idlers   arm         20/3   6.6667
+      out      housing       12  12.0000
+      drum     housing    21/11   1.9091
+      """)
+  })
+}
+
+test "a warning has the gears' own names, and comes last" with scenarios {
+  with_tool(() => {
+    write_file(
+      "t",
+      """
+        shaft arm
+        shaft planets on arm copies 3
+        shaft out
+        input arm
+        gear annulus on housing teeth 99 internal
+        gear pinion on planets teeth 93
+        gear centre on out teeth 21
+        mesh pinion centre
+        mesh annulus pinion
+        """,
+    )
+    expect run_command("frequencies t --rpm 60") == printed("""
+      part                      cause                  exact Hz
+      shaft arm                 rotation                 1.0000
+      shaft planets             rotation                 1.0645
+      shaft out                 rotation                 5.7143
+      mesh pinion with centre   meshing                 99.0000
+      gear pinion               tooth against centre     1.0645
+      gear centre               tooth against pinion    14.1429
+      mesh annulus with pinion  meshing                 99.0000
+      gear annulus              tooth against pinion     3.0000
+      gear pinion               tooth against annulus    1.0645
+
+      The train has no old-layout line, so only the exact method applies.
+
+      Check the tooth counts: annulus has 99, but centre + 2 x pinion is 207.
+      """)
+  })
+}
+
 test "peaks keep their order and their repeats, and there may be none" with scenarios {
   with_tool(() => {
     expect row(label_turbine("78\n7.7e1\n78").stdout, "7").lines()

@@ -6,10 +6,25 @@ import ./label { Finding, Label }
 import ./matching { Criteria }
 import ./measurements { Peak, Rpm }
 import ./signals { Part, Signal }
+import ./tooth_counts { Stage, doubtful_stages }
 import ./train { housing }
 
 const places = 4
 const no_old_method = "The train has no old-layout line, so only the exact method applies.\n"
+
+// What follows any of the reports.
+pub fn warnings(gearbox: Gearbox) -> Text {
+  stages = doubtful_stages(gearbox.train)
+  if stages.is_empty() { return "" }
+  var output = "\n"
+  for stage in stages { output.add(warning(stage)) }
+  output
+}
+
+fn warning(stage: Stage) -> Text {
+  sum = "{stage.sun.name} + 2 x {stage.planet.name} is {stage.standard_ring_teeth()}"
+  "Check the tooth counts: {stage.ring.name} has {stage.ring.teeth}, but {sum}.\n"
+}
 
 pub fn ratios(gearbox: Gearbox) -> Text {
   shafts = gearbox.train.shafts

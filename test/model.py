@@ -4,6 +4,7 @@
 The model never reads a train's file. It chooses a frame first and then puts gears around it, so it
 knows each mesh's frame and contacts without working them out as the program does.
 """
+import itertools
 import math
 import os
 import random
@@ -32,6 +33,7 @@ class Train:
     def __init__(self):
         self.carriers, self.copies = {}, {}
         self.meshes, self.bearings, self.lines = [], [], []
+        self.centered = []  # A planet and a gear on its carrier's axis, for each such mesh.
         self.input = None
         self.layout = None
 
@@ -53,6 +55,10 @@ class Train:
         first, second = random.sample([a, b], 2)
         self.meshes.append(Mesh(first, second, frame))
         self.lines.append(f"mesh {first.name} {second.name}")
+
+    def add_centered_mesh(self, planet, central):
+        self.add_mesh(planet, central, self.carriers[planet.shaft])
+        self.centered.append((planet, central))
 
     def add_bearing(self, races=None):
         shaft = random.choice(list(self.carriers))
@@ -121,7 +127,19 @@ def mesh_with_something(train, shaft):
     own = Gear(f"{name}a", shaft, random.randint(9, 60), False, train.copies[shaft])
     count = train.copies[mate] if mate in beside else 1
     other = Gear(f"{name}b", mate, random.randint(9, 60) + 60 * is_internal, is_internal, count)
-    train.add_mesh(train.add_gear(own), train.add_gear(other), frame)
+    if frame == HOUSING or mate in beside:
+        train.add_mesh(train.add_gear(own), train.add_gear(other), frame)
+    else:
+        train.add_centered_mesh(train.add_gear(own), train.add_gear(other))
+    return own
+
+
+def add_ring_or_sun(train, planet):
+    """Adds one on a shaft of its own. Any two of them are 4 or 5 teeth out."""
+    name, is_internal = f"c{len(train.meshes)}", random.random() < 0.5
+    train.add_shaft(name, train.carriers[train.carriers[planet.shaft]])
+    teeth = random.choice([16, 25]) + 2 * planet.teeth if is_internal else random.choice([20, 21])
+    train.add_centered_mesh(planet, train.add_gear(Gear(name, name, teeth, is_internal, 1)))
 
 
 def any_train():
@@ -135,8 +153,10 @@ def any_train():
     train.set_input(shafts[0])
 
     # Most trains get one mesh for each shaft but the input, and the rest one more or one fewer.
-    for shaft in shafts[random.choice([0, 1, 1, 1, 2]) :]:
-        mesh_with_something(train, shaft)
+    gears = [mesh_with_something(train, each) for each in shafts[random.choice([0, 1, 1, 1, 2]) :]]
+    planets = [gear for gear in gears if train.carriers[gear.shaft] != HOUSING]
+    for _ in range(random.choice([0, 3, 7]) if planets else 0):
+        add_ring_or_sun(train, random.choice(planets))
     for _ in range(random.randint(0, 3)):
         train.add_bearing()
     return train
@@ -161,21 +181,26 @@ def any_turbine():
     low = gear("low", "low", is_internal=random.random() < 0.15)
     middle_pinion = gear("middle-pinion", "middle")
     middle = gear("middle", "middle") if random.random() < 0.8 else middle_pinion
-    high = gear("high", "high", is_internal=random.random() < 0.15)
+    if middle == middle_pinion and random.random() < 0.5:  # High and low then turn as one.
+        high = train.add_gear(low._replace(name="high", shaft="high"))
+    else:
+        high = gear("high", "high", is_internal=random.random() < 0.15)
     train.layout = [ring, planet, sun, low, middle_pinion, middle, high]
     train.lines.append("old-layout " + " ".join(each.name for each in train.layout))
 
-    stages = [(ring, planet, "rotor"), (planet, sun, "rotor")]
-    stages += [(low, middle_pinion, HOUSING), (middle, high, HOUSING)]
-    for stage in random.sample(stages, 4):
-        train.add_mesh(*stage)
+    stages = [(planet, ring), (planet, sun), (low, middle_pinion), (middle, high)]
+    for a, b in random.sample(stages, 4):
+        if a == planet:
+            train.add_centered_mesh(a, b)
+        else:
+            train.add_mesh(a, b, HOUSING)
     if random.random() < 0.5:
         train.add_shaft("pump", copies=2)
         train.add_mesh(middle, gear("pump", "pump", 2), HOUSING)
     for _ in range(random.randint(0, 5)):
         train.add_bearing()
     train.add_bearing(random.sample([HOUSING, *train.carriers], 2))
-    train.add_bearing(random.sample(["low", "high"], 2))  # These sometimes turn as one.
+    train.add_bearing(random.sample(["low", "high"], 2))
     return train
 
 
@@ -237,6 +262,20 @@ def exact_signals(train, speeds, input_hertz):
     return signals
 
 
+def warnings(train):
+    """The lines that follow each report."""
+    lines = []
+    for (planet, ring), (other, sun) in itertools.product(train.centered, repeat=2):
+        if planet == other and ring.is_internal and not sun.is_internal:
+            total = sun.teeth + 2 * planet.teeth
+            seen[f"a ring that's {ring.teeth - total} teeth out"] += 1
+            if abs(ring.teeth - total) > 4:
+                but = f"but {sun.name} + 2 x {planet.name} is {total}"
+                lines.append([f"Check the tooth counts: {ring.name} has {ring.teeth}, {but}."])
+    seen["several warnings"] += len(lines) > 1
+    return [[""], *lines] if lines else []
+
+
 def fixed(number, places=4):
     whole, rest = divmod(math.floor(abs(number) * 10**places + Fraction(1, 2)), 10**places)
     return f"{'-' if number < 0 and (whole or rest) else ''}{whole}.{rest:0{places}}"
@@ -270,16 +309,16 @@ def check_refusal(train, speeds):
         expect(errors, f"gearfreq: train: the train is undetermined: {why}\n")
 
 
-def check_ratios(train, speeds):
+def check_ratios(train, speeds, warned):
     rows = [["shaft", "seen from", "ratio", "about"]]
     for shaft, carrier in train.carriers.items():
         for frame in dict.fromkeys([HOUSING, carrier]):
             ratio = speeds[shaft] - speeds[frame]
             rows.append([shaft, frame, str(ratio), fixed(ratio)])
-    expect(run("ratios", "train"), (0, rows, ""))
+    expect(run("ratios", "train"), (0, rows + warned, ""))
 
 
-def check_frequencies(rpm, exact, old):
+def check_frequencies(rpm, exact, old, warned):
     rows = [["part", "cause", "exact Hz"] + (["old Hz", "old error"] if old else [])]
     for key, hertz in exact.items():
         rows.append([*key, fixed(hertz)])
@@ -288,7 +327,7 @@ def check_frequencies(rpm, exact, old):
             rows[-1] += [fixed(old[key]), *error]
             seen["an old frequency whose exact one is 0"] += not hertz
     footer = [] if old else [[""], *NO_OLD_METHOD]
-    expect(run("frequencies", "train", "--rpm", rpm), (0, rows + footer, ""))
+    expect(run("frequencies", "train", "--rpm", rpm), (0, rows + footer + warned, ""))
 
 
 def fitting_rows(method, signals, peak, width, harmonics):
@@ -301,7 +340,7 @@ def fitting_rows(method, signals, peak, width, harmonics):
     return rows
 
 
-def check_labels(rpm, exact, old):
+def check_labels(rpm, exact, old, warned):
     amount, unit = random.choice([("0", "Hz"), ("0.05", "Hz"), ("0.25", "%"), ("3", "%")])
     harmonics = random.choice([1, 1, 3])
     near = [hertz for hertz in [*exact.values(), *old.values()] if hertz > Fraction(1, 100)]
@@ -343,7 +382,7 @@ def check_labels(rpm, exact, old):
 
     counted = (["changed"] if old else []) + ["ambiguous", "unidentified"]
     summary = f"{len(peaks)} peaks: " + ", ".join(f"{totals[word]} {word}" for word in counted)
-    expect(output, [[summary]] + ([] if old else NO_OLD_METHOD))
+    expect(output, [[summary]] + ([] if old else NO_OLD_METHOD) + warned)
 
 
 def check(train):
@@ -361,9 +400,10 @@ def check(train):
     rpm = random.choice(["18", "12.1", "1.5e3"])
     exact = exact_signals(train, speeds, Fraction(rpm) / 60)
     old = old_signals(train, speeds, Fraction(rpm) / 60) if train.layout else {}
-    check_ratios(train, speeds)
-    check_frequencies(rpm, exact, old)
-    check_labels(rpm, exact, old)
+    warned = warnings(train)
+    check_ratios(train, speeds, warned)
+    check_frequencies(rpm, exact, old, warned)
+    check_labels(rpm, exact, old, warned)
 
 
 random.seed(1)
@@ -383,6 +423,8 @@ CASES = [
     "a bearing that only the exact method knows",
     "races that turn opposite ways",
     "an old frequency whose exact one is 0",
+    *(f"a ring that's {gap} teeth out" for gap in [-5, -4, 4, 5]),
+    "several warnings",
     "three parts fit",
     "identified",
     "unidentified",
