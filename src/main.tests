@@ -434,6 +434,59 @@ test "a warning has the gears' own names, and comes last" with scenarios {
   })
 }
 
+// At 600 rpm, the bearing's outer race is at 70 Hz and its inner race at 90 Hz.
+const motor = "shaft motor\ninput motor\nbearing drive-end on motor {sizes}\n"
+
+test "harmonics past the tenth are named, up to the limit" with scenarios {
+  with_tool(() => {
+    write_file("t", motor)
+    command = "label t - --rpm 600 --tolerance 0.1Hz --harmonics 12"
+    expect run_command(command, input: "840\n1080\n910\n") == printed("""
+      840 Hz: identified
+        exact  bearing drive-end  12 x outer race (BPFO)  840.0000 Hz
+
+      1080 Hz: identified
+        exact  bearing drive-end  12 x inner race (BPFI)  1080.0000 Hz
+
+      910 Hz: unidentified
+        exact  nothing fits
+
+      3 peaks: 0 ambiguous, 1 unidentified
+      The train has no old-layout line, so only the exact method applies.
+      """)
+  })
+}
+
+// The peaks are at the last harmonic of the fastest frequency, and at the one after that.
+fn expect_harmonics_up_to(last: Int) {
+  write_file("t", whole_ratios_with(""))
+  command = "label t - --rpm 60 --tolerance 0Hz --harmonics {last}"
+  (within, beyond) = (2112 * i128(last), 2112 * (i128(last) + 1))
+  cause = if last == 1 { "meshing" } else { "{last} x meshing" }
+  expect run_command(command, input: "{within}\n{beyond}") == printed("""
+    {within} Hz: identified
+      old    mesh middle-gear with high-pinion  {cause}  {within}.0000 Hz
+      exact  mesh middle-gear with high-pinion  {cause}  {within}.0000 Hz
+
+    {beyond} Hz: unidentified
+      old    nothing fits
+      exact  nothing fits
+
+    2 peaks: 0 changed, 0 ambiguous, 1 unidentified
+    """)
+}
+
+// This isn't the program's own type, which a limit could be slipped into.
+type AnyHarmonic = Int where it >= 1
+
+test "both methods try just the harmonics that are asked for" (last: AnyHarmonic) with scenarios {
+  with_tool(() => expect_harmonics_up_to(last))
+}
+
+test "--harmonics can be as large as any count" with scenarios {
+  with_tool(() => expect_harmonics_up_to(Int.max_value()))
+}
+
 test "peaks keep their order and their repeats, and there may be none" with scenarios {
   with_tool(() => {
     expect row(label_turbine("78\n7.7e1\n78").stdout, "7").lines()
