@@ -48,13 +48,14 @@ These hold for every input, whenever the program gives an answer.
 - **A train is called locked exactly when its input can't turn.** Once its file has been parsed, it's otherwise refused exactly when some shaft can turn with the input held, and just those shafts are named.
 - **The exact method gives each part all of its frequencies, and no others.** A shaft has its rotation. A mesh has its meshing frequency, which is the same from either gear, and each of its gears has a tooth fault that counts the copies that it strikes. A bearing has the four that C gives for its sizes, times the speed between its races.
 - **The old method has every bearing whose races are on its five shafts or the housing,** with the same four formulas. If the old module's speeds for those shafts are the exact ones, the bearing has the exact method's frequencies. One that holds a shaft in its carrier is always at the old method's speed for that shaft. For the others, the speed between the races when a ratio is rounded is only tested.
+- **Each command prints its whole report on the files and options that it's given,** and then the warnings. Once they've been parsed, nothing caps or changes the harmonics, the tolerance, the speed or the list of peaks.
 - **`label` uses the train and the speed that it's given,** for both methods, and skips the old one only if there's no layout. `--rpm` is divided by exactly 60.
-- **Every part that fits is named,** and no other, given each method's frequencies. The comparison with the tolerance doesn't round. Each peak gets one entry, in order, whose table has a row for each of those parts beside its method. The proof stops where the rows are handed to the library that lines them up.
+- **Every part that fits is named,** at any harmonic up to `--harmonics`, and no other, given each method's frequencies. The comparison with the tolerance doesn't round. Each peak gets one entry, in order, whose table has a row for each of those parts beside its method. The proof stops where the rows are handed to the library that lines them up.
 - **A peak is changed exactly when the methods blame different parts,** it's ambiguous by a method exactly when that blames more than one, and it's unidentified exactly when neither blames any. Its verdict has each of those words just when it applies, and the totals count them.
 
 ## What's only tested or checked
 test/model.py compares every cell of the three reports with a separate model's, on 500 generated trains. They include planets that carry planets, locked and undetermined trains, and old layouts with extra parts.
-- Tested: reading the files and options, which includes that every line is read and that no two parts of a kind share a name; checking the `old-layout` line; and main's passing them on to the reports.
+- Tested: reading the files and options, which includes that every line is read and that no two parts of a kind share a name; that `--harmonics` takes any 64-bit count; and checking the `old-layout` line.
 - Tested: the C module, including how it rounds a tie; turning its floats into fractions, which recovers a bearing's exact values where they're simple fractions (NOTES.md has the limit); and the old method's frequencies for shafts, meshes and gears, and that it has no others.
 - Tested: that fractions are in lowest terms; the `ratios` and `frequencies` reports; the wording of refusals; and in `label`, the causes, the printed frequencies and the line of totals.
 - Tested: that when rounding changes no ratio, both methods give the same frequencies wherever the old method has one. That needs C's answers to be simple enough to recover from a float, as they are for any real tooth counts. The old method has none for a part outside its layout, or for a bearing with a race on a shaft outside it, so a peak that fits one is changed.

@@ -43,6 +43,15 @@ const unreadable: u8 = 2
 const output_lost: u8 = 3
 
 fn read_gearbox(file: cli.File) -> Gearbox {
+  // The whole file is read, and nothing is changed afterward.
+  claim if succeeds {
+    last io.read_text(path, _) returned contents
+      and path == file.path()
+      and last Gearbox.read(declared) returned gearbox
+      and declared == contents
+      and identical(gearbox, result)
+  }
+
   text = io.read_text(file.path()) catch e {
     fail Failure { exit_code: unreadable, message: "{e}" }
   }
@@ -53,6 +62,16 @@ fn read_gearbox(file: cli.File) -> Gearbox {
 }
 
 fn read_peaks(file: cli.FileOrDash) -> List<Peak> {
+  // The whole file is read, and every peak in it is passed on.
+  claim if succeeds {
+    last io.reader_or_stdin(path) returned _
+      and path == file.path()
+      and last io.Reader.read_all(_, _) returned contents
+      and last measurements.read_peaks(listed) returned peaks
+      and listed.bytes == contents
+      and peaks == result
+  }
+
   bytes = io.reader_or_stdin(file.path()).read_all() catch e {
     fail Failure { exit_code: unreadable, message: "{e}" }
   }
@@ -65,6 +84,29 @@ fn read_peaks(file: cli.FileOrDash) -> List<Peak> {
 }
 
 fn run(command: Command) {
+  // It prints the command's report on the command's own files and options, and then the warnings.
+  claim if succeeds {
+    last read_gearbox(train_file) returned gearbox
+      and last report.warnings(checked) returned warnings
+      and identical(checked, gearbox)
+      and match command {
+        :ratios(train) => last report.ratios(source) returned listing
+          and identical((train_file, source), (train, gearbox))
+          and io.printed() == listing.bytes + warnings.bytes
+        :frequencies(train, running) => last report.frequencies(source, rpm) returned listing
+          and identical((train_file, source, rpm), (train, gearbox, running.rpm))
+          and io.printed() == listing.bytes + warnings.bytes
+        :label(train, peaks, labeling) => last read_peaks(peaks_file) returned measured
+          and last report.labels(source, rpm, labeled, criteria) returned listing
+          and identical((train_file, peaks_file), (train, peaks))
+          and identical((source, rpm), (gearbox, labeling.rpm))
+          and labeled == measured
+          and criteria.tolerance == labeling.tolerance.value
+          and criteria.harmonics == labeling.harmonics
+          and io.printed() == listing.bytes + warnings.bytes
+      }
+  }
+
   gearbox = read_gearbox(command.train())
   listing = match command {
     :ratios(_) => report.ratios(gearbox)
@@ -82,6 +124,13 @@ fn run(command: Command) {
 }
 
 fn main() -> u8 {
+  // The command is run as it was given, and the exit code is 0 if that succeeds.
+  claim before run(given) {
+    last cli.read<Command>(_, _, _, _, _) returned command and identical(given, command)
+  }
+
+  claim if run returned _ { result == 0 }
+
   command = cli.read<Command>("gearfreq") catch e { return cli.report(e) }
   run(command) catch failure {
     return io.report(failure.exit_code, "gearfreq: {system.unquoted_line(failure.message)}")
