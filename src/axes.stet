@@ -15,7 +15,7 @@ pub spec fn carrier_of(shafts: [Shaft], shaft: Int) -> Int {
 
 // Whether a gear on `shaft` can be centered on the axis of `frame`, as a sun or a ring is. It
 // either turns in what carries the frame, or is fixed to that.
-spec fn can_share_axis(shafts: [Shaft], shaft: Int, frame: Int) -> Bool {
+pub spec fn can_share_axis(shafts: [Shaft], shaft: Int, frame: Int) -> Bool {
   carrier_of(shafts, frame) == carrier_of(shafts, shaft) or carrier_of(shafts, frame) == shaft
 }
 

@@ -38,4 +38,5 @@ test "a damaged train is refused or reported on, and never panics" (damages: Dam
   rpm = Rpm.read("18") else panic("that's a speed")
   expect report.ratios(gearbox).starts_with("shaft")
   expect report.frequencies(gearbox, rpm).starts_with("part")
+  expect report.warnings(gearbox).lines().all(line => line == "" or line.starts_with("Check"))
 }

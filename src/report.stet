@@ -14,6 +14,15 @@ const no_old_method = "The train has no old-layout line, so only the exact metho
 
 // What follows any of the reports.
 pub fn warnings(gearbox: Gearbox) -> Text {
+  // There's an empty line and then a line for each doubtful stage, or else nothing at all.
+  claim last doubtful_stages(declared) returned stages
+    and identical(declared, gearbox.train)
+    and if stages.size == 0 {
+      result == ""
+    } else {
+      result.bytes == ['\n'] + stages.flat_map(stage => warning(stage).bytes)
+    }
+
   stages = doubtful_stages(gearbox.train)
   if stages.is_empty() { return "" }
   var output = "\n"

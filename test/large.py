@@ -7,6 +7,7 @@ from fractions import Fraction
 from pathlib import Path
 
 STAGES = 500
+RINGS = 200
 PEAKS = 100_000
 
 
@@ -40,6 +41,21 @@ assert [row[2] for row in rows if row[0].startswith("s")] == [str(ratio) for rat
 # Each stage has two shafts, two meshes with three signals each, and a bearing with four.
 listed = run("frequencies", "chain", "--rpm", "18")
 assert listed.index("") == 2 + 12 * STAGES
+
+# One planet with as many suns as rings, of which every pair is far out.
+declarations = ["shaft arm", "input arm", "shaft p on arm", "gear p on p teeth 30"]
+for i in range(RINGS):
+    for name, teeth in [(f"r{i}", f"{1000 + i} internal"), (f"s{i}", 20 + i)]:
+        shaft = "housing" if name == "r0" else name
+        declarations += [f"shaft {shaft}"] * (shaft != "housing")
+        declarations += [f"gear {name} on {shaft} teeth {teeth}", f"mesh p {name}"]
+Path("crowded").write_text("\n".join(declarations))
+listed = run("ratios", "crowded")
+assert listed[listed.index("") + 1 :] == [
+    f"Check the tooth counts: r{i} has {1000 + i}, but s{j} + 2 x p is {80 + j}."
+    for i in range(RINGS)
+    for j in range(RINGS)
+]
 
 Path("peaks").write_text("".join(f"{i}e-2\n" for i in range(1, PEAKS + 1)))
 turbine = Path(__file__).parent.parent / "examples" / "turbine.train"
