@@ -52,11 +52,6 @@ pub proof fn same_when_scaled(a: Rate, b: Rate, factor: Fraction) {
   claim a.scaled(factor).is_same(b.scaled(factor))
 }
 
-pub proof fn equal_if_same(a: Rate, b: Rate, number: Fraction) {
-  require a.is_same(b), b.equals(number)
-  claim a.equals(number)
-}
-
 pub proof fn rate_of_product(rate: Rate, number: Fraction, factor: Fraction, product: Fraction) {
   require rate.equals(number), product.is_product(number, factor)
   claim rate.scaled(factor).equals(product)

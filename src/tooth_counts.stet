@@ -44,13 +44,6 @@ pub fn doubtful_stages(train: Train) -> List<Stage> {
   claim every stage in result { is_doubtful(train, stage) }
 
   contacts = contacts_in(train)
-  prove every stage: Stage {
-    if is_doubtful(train, stage) {
-      contacts.has(Contact { planet: stage.planet, central: stage.ring })
-        and contacts.has(Contact { planet: stage.planet, central: stage.sun })
-    }
-  }
-
   var found = List<Stage>()
   for at, outer in contacts {
     invariant every stage: Stage {

@@ -41,11 +41,7 @@ proof fn gives_only(
   claim ratios.gives(rates.of(hertz), frame, shaft, input_hertz)
   claim every rate: Rate {
     if ratios.gives(rate, shaft, frame, input_hertz) { rate.equals(hertz) }
-  } by {
-    rates.equal_if_same(rate, ratios.turns(shaft, frame).scaled(input_hertz), hertz)
   }
-
-  prove ratios.turns(shaft, frame) == ratios.turns(frame, shaft)
 }
 
 proof fn gives_exact_speed(
