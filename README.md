@@ -44,21 +44,21 @@ This one rule can't catch every slip. It needs a ring and a sun that mesh with t
 ## What's proved
 These hold for every input, whenever the program gives an answer.
 - **No gear slips.** The ratios are exact fractions that satisfy every mesh's equation, with the input turning and the housing still.
-- **Each mesh's equation is relative to the right shaft:** the only one that carries both gears, or carries one around the other. Whether the gears would physically fit isn't checked.
+- **Each mesh's equation is relative to the right shaft:** the only one that carries both gears, or carries one around the other. Whether the gears would physically fit isn't checked, apart from the warning above.
 - **A train is called locked exactly when its input can't turn.** Once its file has been parsed, it's otherwise refused exactly when some shaft can turn with the input held, and just those shafts are named.
 - **The exact method gives each part all of its frequencies, and no others.** A shaft has its rotation. A mesh has its meshing frequency, which is the same from either gear, and each of its gears has a tooth fault that counts the copies that it strikes. A bearing has the four that C gives for its sizes, times the speed between its races.
 - **The old method has every bearing whose races are on its five shafts or the housing,** with the same four formulas. If the old module's speeds for those shafts are the exact ones, the bearing has the exact method's frequencies. One that holds a shaft in its carrier is always at the old method's speed for that shaft. For the others, the speed between the races when a ratio is rounded is only tested.
-- **Each command prints its whole report on the files and options that it's given,** and then the warnings. Once they've been parsed, nothing caps or changes the harmonics, the tolerance, the speed or the list of peaks.
+- **Each report is given the files and options just as they were parsed,** and is printed whole. So nothing caps or changes `label`'s harmonics, tolerance or list of peaks.
 - **`label` uses the train and the speed that it's given,** for both methods, and skips the old one only if there's no layout. `--rpm` is divided by exactly 60.
 - **Every part that fits is named,** at any harmonic up to `--harmonics`, and no other, given each method's frequencies. The comparison with the tolerance doesn't round. Each peak gets one entry, in order, whose table has a row for each of those parts beside its method. The proof stops where the rows are handed to the library that lines them up.
 - **A peak is changed exactly when the methods blame different parts,** it's ambiguous by a method exactly when that blames more than one, and it's unidentified exactly when neither blames any. Its verdict has each of those words just when it applies, and the totals count them.
-- **The warnings are for exactly the rings and suns that are more than 4 teeth out.** They're printed after the whole report, which is made without them, and the exit code is then 0.
+- **The warnings are for exactly the rings and suns that are more than 4 teeth out.** They're printed after the whole report. Once the files have been accepted, the exit code is 0 unless printing fails.
 
 ## What's only tested or checked
 test/model.py compares every cell of the three reports with a separate model's, on 500 generated trains. They include planets that carry planets, locked and undetermined trains, planets with several rings and suns, and old layouts with extra parts and internal gears.
 - Tested: reading the files and options, which includes that every line is read and that no two parts of a kind share a name; that `--harmonics` takes any 64-bit count; and checking the `old-layout` line.
 - Tested: the C module, including how it rounds a tie; turning its floats into fractions, which recovers a bearing's exact values where they're simple fractions (NOTES.md has the limit); and the old method's frequencies for shafts, meshes and gears, and that it has no others.
-- Tested: that fractions are in lowest terms; the `ratios` and `frequencies` reports; the wording of refusals and warnings; the warnings' order, and that none is repeated; and in `label`, the causes, the printed frequencies and the line of totals.
+- Tested: that fractions are in lowest terms; the `ratios` and `frequencies` reports; the wording of refusals; the warnings' text and order, and that none is repeated; and in `label`, the causes, the printed frequencies and the line of totals.
 - Tested: that when rounding changes no ratio, both methods give the same frequencies wherever the old method has one. That needs C's answers to be simple enough to recover from a float, as they are for any real tooth counts. The old method has none for a part outside its layout, or for a bearing with a race on a shaft outside it, so a peak that fits one is changed.
 - Tested: that the program gives an answer and doesn't crash, on damaged trains, 1,000 shafts, 40,000 warnings and 100,000 peaks. Memory grows with the square of the number of shafts, and is about 500 MB for 4,000.
 - Checked on every call: that reducing a fraction leaves no remainder, and that C's answers are finite and not negative. The C code runs in a sandbox.

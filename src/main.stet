@@ -107,6 +107,11 @@ fn run(command: Command) {
       }
   }
 
+  // Only reading or printing can fail, so a warning never changes the exit code.
+  claim if fails {
+    read_gearbox failed _ or read_peaks failed _ or io.with_stdout failed _
+  }
+
   gearbox = read_gearbox(command.train())
   listing = match command {
     :ratios(_) => report.ratios(gearbox)
