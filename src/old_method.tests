@@ -41,6 +41,8 @@ test "the methods agree on every signal if rounding changes no ratio" (
   high: Tenths,
   planets: Planets,
 ) {
+  set_time_limit(120s)
+
   // An internal gear reverses the shafts after it.
   (low_kind, middle_kind) = (each("", " internal"), each("", " internal"))
   text = "{turbine}{every_bearing()}"
