@@ -4,10 +4,11 @@
 1. The speed ratios that I'm given are exact fractions, and no gear contact that I declared slips at those speeds.
 2. I'm never given speeds for a train that's locked, or that has a shaft whose speed the input doesn't decide.
 3. A train that can turn, in just one way, is never called locked or undetermined.
-4. Every part that fits a peak within my tolerance and harmonics is named, and no other.
+4. Every part that fits a peak within my tolerance, harmonics and sidebands is named, and no other. Asking for more sidebands never drops a part.
 5. A peak is reported as changed exactly when the two methods blame different parts, and as ambiguous exactly when a method blames several.
-6. Both methods use the old module's bearing formulas, so only the speed ratios can make them disagree about a bearing whose races are on the old layout's shafts or the housing.
+6. Both methods use the old module's bearing formulas, so only the speed ratios can make them disagree about a bearing whose races are on the old layout's shafts or the housing, sidebands included.
 7. I'm warned of exactly the planetary tooth counts that are more than 4 out, and a warning never changes a speed, a label or the exit code.
+8. The table of sidebands lists exactly those that the entries show on both sides of a centre, whatever order my peaks are in.
 
 ## Other rules
 - All axes are parallel, so there are no bevel or worm gears.
@@ -18,7 +19,7 @@
 - Only `copies` counts planets together. With three separate planet shafts, the example's sun has a tooth fault against each at 1.41 Hz, so its peak at 4.24 Hz is unidentified without `--harmonics 3`.
 - The parts are shafts, gears, meshes and bearings. So some peaks are always ambiguous: a gear on a fixed axis has its tooth fault at its shaft's speed, and a planet's two meshes share a frequency.
 - A gear that's in no mesh has no frequency.
-- An orbiting shaft's rotation is measured against its carrier. Sidebands aren't looked for.
+- An orbiting shaft's rotation is measured against its carrier.
 - A gear that meshes with a planet, and isn't on the same carrier, is taken to share that carrier's axis. So there's one of it in that mesh, even if its shaft has copies.
 - A mesh is refused if both gears are on one shaft or both are internal, if an internal gear has no more teeth than its mate, if the gears orbit on unrelated carriers, or if neither one's copies are a multiple of the other's. No mesh is refused for any other misfit.
 - The old module knows one planetary stage with a fixed ring, followed by two parallel stages. It rounds each ratio to one decimal place, and a tie goes up, so 85/20 is 4.3. Any other train is labeled by the exact method alone.
@@ -31,6 +32,11 @@
 - The tolerance is a percentage of the measured peak, or a number of hertz. A frequency exactly at the limit fits.
 - A peak hasn't changed if both methods blame the same part, and only the fault differs. Both faults are printed.
 - If several harmonics of one frequency fit a peak, the nearest is printed. A part that stands still fits no peak.
+- A fault whose centre or spacing is 0 has no sidebands, and a sideband at 0 Hz or below fits nothing. Each method uses its own centres and spacings, for just the faults that it covers.
+- For a bearing's sidebands, a shaft orbits if it's declared on another shaft than the housing, even if the gears hold that carrier still.
+- If several of a fault's sidebands fit a peak, the nearest is printed. A tie goes to the k nearer 0, then the smaller h, then the negative k. Its row goes where the fault's own row would, or just after that if both fit.
+- Only a printed sideband counts in the table of sidebands. So asking for more can take a row out of that table, if a peak then has a nearer sideband of the same fault.
+- That table's rows go by method, then in that method's order of faults within an entry, then by h. With `--sidebands` above 0 it's always printed, even if there are no peaks.
 - C answers in floats, and each is taken to be a simple fraction within one part in 10^14 of it, as 9.066666666666666 is 136/15. For a real bearing or gearbox, that's the formula's exact value if its numerator times its denominator is under 10^13. Otherwise, as for most contact angles, a peak that close to the tolerance's limit can fall on either side.
 - In both files, a line ends at LF, CR LF, CR or any other of Unicode's line breaks, and so does a comment.
 - Decimal numbers may have an exponent, and have to be within a float's range. Counts have to fit in 64 bits.
