@@ -251,9 +251,10 @@ fn contact_signals(
   var found = List<Signal>()
   for (a, b, mesh_order, a_order, b_order) in contacts {
     mesh = train.meshes.first_where(mesh => mesh.joins(a, b)) else panic("the layout was checked")
-    found.push(meshing(mesh, scaled(mesh_order, input_hertz)))
-    found.push(tooth(a, b, scaled(a_order, input_hertz)))
-    found.push(tooth(b, a, scaled(b_order, input_hertz)))
+    mesh_hertz = scaled(mesh_order, input_hertz)
+    found.push(meshing(mesh, mesh_hertz))
+    found.push(tooth(a, b, scaled(a_order, input_hertz), mesh_hertz))
+    found.push(tooth(b, a, scaled(b_order, input_hertz), mesh_hertz))
   }
 
   found
@@ -275,7 +276,7 @@ fn bearing_signals(train: Train, ratios: Ratios, input_hertz: Fraction) -> List<
   var found = List<Signal>()
   for bearing in train.bearings {
     hertz = ratios.hertz(bearing.shaft, bearing.support, input_hertz) else continue
-    faults = bearing_faults(bearing, hertz)
+    faults = bearing_faults(bearing, train.shafts, hertz)
     prove any OldModule.bearing(geometry) returned orders {
       identical(geometry, bearing.geometry) and every race: Rate {
         if ratios.gives(race, bearing.shaft, bearing.support, input_hertz) {

@@ -20,6 +20,30 @@ test "the old method multiplies ratios that have been rounded" {
   ]
 }
 
+test "the old method has its own centres and spacings" {
+  (old_signals, _) = both_methods(turbine)
+  spacings = old_signals.filter_map(signal => signal.sidebands.map(its => {
+    "{signal.part} {its.centre.to_fixed(2)} by {its.spacing.to_fixed(2)}"
+  }))
+
+  expect spacings == [
+    "gear ring 99.00 by 3.00",
+    "gear planet 99.00 by 2.50",
+    "gear planet 99.00 by 2.50",
+    "gear sun 99.00 by 14.10",
+    "gear low-gear 467.40 by 5.70",
+    "gear middle-pinion 467.40 by 20.52",
+    "gear middle-gear 1805.76 by 20.52",
+    "gear high-pinion 1805.76 by 82.08",
+    "bearing planet 8.44 by 1.43",
+    "bearing planet 18.17 by 2.50",
+    "bearing middle 78.92 by 8.98",
+    "bearing middle 219.34 by 20.52",
+    "bearing high 219.77 by 33.63",
+    "bearing high 678.35 by 82.08",
+  ]
+}
+
 const sizes = "rollers 9 diameter 8 pitch 39 angle 0"
 
 // A bearing between each two of the layout's shafts and the housing, in either order.

@@ -18,7 +18,11 @@ pub Part is Shown {
 }
 
 // One part can have several signals, such as a bearing's inner race and its outer race.
-pub data Signal { part: Part, cause: Text, hertz: Fraction }
+pub data Signal { part: Part, cause: Text, hertz: Fraction, sidebands: Sidebands? = none }
+
+// Some faults also put peaks on each side of a centre and its harmonics, at multiples of `spacing`.
+// `cause` names the centre.
+pub data Sidebands { cause: Text, centre: Fraction, spacing: Fraction }
 
 // A solved train, with its input turning `input_hertz` times a second.
 pub data Running { shafts: [Shaft], speeds: read Speeds, input_hertz: read Fraction }
@@ -70,12 +74,13 @@ pub fn exact(train: Train, speeds: Speeds, input_hertz: Fraction) -> List<Signal
 
   for mesh in train.meshes {
     found.push(running.meshing(mesh))
-    found.push(running.tooth(mesh.first, mesh.second, mesh.frame))
-    found.push(running.tooth(mesh.second, mesh.first, mesh.frame))
+    found.push(running.tooth(mesh.first, mesh.second, mesh))
+    found.push(running.tooth(mesh.second, mesh.first, mesh))
   }
 
   for bearing in train.bearings {
-    found.append(bearing_faults(bearing, speeds.hertz(bearing.shaft, bearing.support, input_hertz)))
+    race_hertz = speeds.hertz(bearing.shaft, bearing.support, input_hertz)
+    found.append(bearing_faults(bearing, train.shafts, race_hertz))
   }
 
   found
@@ -87,11 +92,11 @@ fn Running.meshing(self, mesh: Mesh) -> Signal {
   meshing(mesh, @hertz(mesh.first.teeth, mesh.first.shaft, mesh.frame))
 }
 
-fn Running.tooth(self, gear: Gear, mate: Gear, frame: ShaftId) -> Signal {
-  claim @is_tooth(result, gear, mate, frame)
+fn Running.tooth(self, gear: Gear, mate: Gear, mesh: Mesh) -> Signal {
+  claim @is_tooth(result, gear, mate, mesh.frame)
 
-  mates = mate_count(@shafts, gear, mate, frame) else panic("the file was checked")
-  tooth(gear, mate, @hertz(mates, gear.shaft, frame))
+  mates = mate_count(@shafts, gear, mate, mesh.frame) else panic("the file was checked")
+  tooth(gear, mate, @hertz(mates, gear.shaft, mesh.frame), @meshing(mesh).hertz)
 }
 
 // The frequency of something that happens `count` times in each turn of `shaft` against `frame`.
@@ -113,16 +118,21 @@ pub fn meshing(mesh: Mesh, take hertz: Fraction) -> Signal {
 }
 
 // One damaged tooth of `gear`, which strikes each copy of `mate` as it comes round.
-pub fn tooth(gear: Gear, mate: Gear, take hertz: Fraction) -> Signal {
-  Signal { part: Part { kind: :gear, name: gear.name }, cause: "tooth against {mate.name}", hertz }
+pub fn tooth(gear: Gear, mate: Gear, take hertz: Fraction, take mesh_hertz: Fraction) -> Signal {
+  Signal {
+    part: Part { kind: :gear, name: gear.name },
+    cause: "tooth against {mate.name}",
+    hertz,
+    sidebands: Sidebands { cause: "meshing with {mate.name}", centre: mesh_hertz, spacing: hertz },
+  }
 }
 
 // `race_hertz` is how fast one race turns against the other.
-pub fn bearing_faults(bearing: Bearing, race_hertz: Fraction) -> List<Signal> {
-  faults(bearing.name, OldModule.bearing(bearing.geometry), race_hertz)
+pub fn bearing_faults(bearing: Bearing, shafts: [Shaft], race_hertz: Fraction) -> List<Signal> {
+  faults(bearing.name, OldModule.bearing(bearing.geometry), race_hertz, bearing.orbits(shafts))
 }
 
-fn faults(name: Str, orders: BearingOrders, race_hertz: Fraction) -> List<Signal> {
+fn faults(name: Str, orders: BearingOrders, race_hertz: Fraction, orbits: Bool) -> List<Signal> {
   claim every race: Rate {
     if race.equals(race_hertz) {
       has_every_fault(result, name, orders, race)
@@ -130,12 +140,23 @@ fn faults(name: Str, orders: BearingOrders, race_hertz: Fraction) -> List<Signal
     }
   }
 
-  [
-    fault(name, "cage (FTF)", orders.cage, race_hertz),
-    fault(name, "roller (BSF)", orders.roller, race_hertz),
-    fault(name, "outer race (BPFO)", orders.outer_race, race_hertz),
-    fault(name, "inner race (BPFI)", orders.inner_race, race_hertz),
-  ]
+  // The inner race is taken to be the one that turns, unless the bearing orbits. A fault on that
+  // race passes the load once in each turn, and a roller as often as the cage passes the other
+  // race.
+  cage = fault(name, "cage (FTF)", orders.cage, race_hertz)
+  roller = fault(name, "roller (BSF)", orders.roller, race_hertz)
+  outer = fault(name, "outer race (BPFO)", orders.outer_race, race_hertz)
+  inner = fault(name, "inner race (BPFI)", orders.inner_race, race_hertz)
+  if orbits {
+    [cage, roller.spaced_by(race_hertz.sub(cage.hertz)), outer.spaced_by(race_hertz), inner]
+  } else {
+    [cage, roller.spaced_by(cage.hertz), outer, inner.spaced_by(race_hertz)]
+  }
+}
+
+// This signal, with sidebands around its own frequency.
+fn Signal.spaced_by(self, take spacing: Fraction) -> Signal {
+  Signal { ..self, sidebands: Sidebands { cause: @cause, centre: @hertz, spacing } }
 }
 
 fn fault(name: Str, cause: Str, order: Order, race_hertz: Fraction) -> Signal {

@@ -71,9 +71,42 @@ test "a bearing goes by the speed between its races" {
   expect listed("{planetary}\nbearing b on sun in carrier {sizes}", outer) == ["{outer}: 32"]
 }
 
+// The centres and spacings whose line begins with `start`, with the input at 2 Hz.
+fn spacings(text: Str, start: Str) -> List<Text> {
+  parsed = train_file.parse(text)
+  exact(parsed, speeds.solve(parsed), Fraction.whole(2))
+    .filter_map(signal => signal.sidebands.map(its => {
+      "{signal.part}, {its.cause}: {its.centre} by {its.spacing}"
+    }))
+    .filter(line => line.starts_with(start))
+}
+
+test "a tooth spaces sidebands around each of its meshes, and no shaft or mesh has any" {
+  expect spacings(planetary, "") == [
+    "gear ring, meshing with planet: 160 by 6",
+    "gear planet, meshing with ring: 160 by 16/3",
+    "gear planet, meshing with sun: 160 by 16/3",
+    "gear sun, meshing with planet: 160 by 24",
+  ]
+}
+
+test "a bearing has sidebands on its roller and its inner race" {
+  place = each("sun", "sun in housing", "housing in sun")
+  expect spacings("{planetary}\nbearing b on {place} {sizes}", "bearing")
+    == ["bearing b, roller (BSF): 24 by 4", "bearing b, inner race (BPFI): 60 by 10"]
+}
+
+test "if either race orbits, it's the outer one that turns" {
+  place = each("planets", "planets in carrier", "carrier in planets")
+  expect spacings("{planetary}\nbearing b on {place} {sizes}", "bearing")
+    == ["bearing b, roller (BSF): 64/5 by 16/5", "bearing b, outer race (BPFO): 64/3 by 16/3"]
+}
+
 test "any bearing's frequencies can be made exact" (geometry: old_module.Geometry) {
-  bearing = Bearing { name: "b", shaft: 1, support: housing, geometry }
-  expect bearing_faults(bearing, Fraction.whole(1)).all(signal => signal.hertz.is_positive())
+  bearing = Bearing { name: "b", shaft: each(1, 2), support: housing, geometry }
+  found = bearing_faults(bearing, train_file.parse(planetary).shafts, Fraction.whole(1))
+  expect found.all(signal => signal.hertz.is_positive())
+  expect found.filter_map(signal => signal.sidebands).all(its => its.spacing.is_positive())
 }
 
 type Rollers = Int where 1 <= it <= 200

@@ -45,6 +45,11 @@ pub fn Mesh.joins(self, a: Gear, b: Gear) -> Bool {
   (@first == a and @second == b) or (@first == b and @second == a)
 }
 
+// Whether either race is on a shaft that orbits.
+pub fn Bearing.orbits(self, shafts: [Shaft]) -> Bool {
+  shafts[@shaft].carrier != housing or shafts[@support].carrier != housing
+}
+
 // Finds the shaft from which the axes of both `a` and `b` stand still. If there's none, gears on
 // them can't stay in contact.
 pub fn common_frame(shafts: [Shaft], a: ShaftId, b: ShaftId) -> ShaftId? {
