@@ -11,9 +11,7 @@ pub data Label { by_exact: Finding, by_old: Finding?, is_changed: Bool }
 
 // Whether a method that has these signals should blame the part for the peak.
 pub spec fn is_suspect(part: Part, signals: [Signal], peak: Fraction, criteria: Criteria) -> Bool {
-  any signal in signals {
-    signal.part == part and can_fit(signal.hertz, peak, criteria)
-  }
+  any signal in signals { signal.part == part and can_fit(signal, peak, criteria) }
 }
 
 pub spec fn Finding.is_right(self, signals: [Signal], peak: Fraction, criteria: Criteria) -> Bool {

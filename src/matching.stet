@@ -1,7 +1,8 @@
 // Decides which signals fit a peak. No number is rounded on the way.
 import big { Integer }
 import ./fraction { Fraction }
-import ./signals { Signal }
+import ./rates { Rate }
+import ./signals { Sidebands, Signal }
 
 // How far a frequency may be from a peak: a percentage of the peak, or a number of hertz.
 pub type Unit = percent | hertz
@@ -9,46 +10,95 @@ pub data Tolerance { amount: Fraction, unit: Unit }
 
 // A signal is also looked for at its multiples, up to `harmonics` times its frequency.
 pub type Harmonic = Int where it >= 1
-pub data Criteria { tolerance: Tolerance, harmonics: Harmonic }
 
-pub data Match { signal: Signal, harmonic: Harmonic }
+// And at its sidebands, up to `sidebands` spacings on each side of each multiple of their centre.
+pub type Reach = Int where 0 <= it <= 20
+pub data Criteria { tolerance: Tolerance, harmonics: Harmonic, sidebands: Reach = 0 }
 
-// Whether |harmonic * hertz - peak| is within the tolerance, with the denominators multiplied out.
-// A part that stands still fits nothing.
-pub spec fn fits(hertz: Fraction, harmonic: Int, peak: Fraction, tolerance: Tolerance) -> Bool {
-  (f, f_below) = (hertz.numerator.value(), hertz.denominator.value())
-  (p, p_below) = (peak.numerator.value(), peak.denominator.value())
+// The sideband at `harmonic` x centre + `offset` x spacing. With an offset of 0, it's no sideband,
+// but a harmonic of the signal's own frequency.
+pub data Match { signal: Signal, harmonic: Harmonic, offset: Int = 0 }
+
+// Whether the frequency is above 0 and within the tolerance of the peak, with the denominators
+// multiplied out. So a part that stands still fits nothing.
+spec fn is_near(hertz: Rate, peak: Fraction, tolerance: Tolerance) -> Bool {
   (t, t_below) = (tolerance.amount.numerator.value(), tolerance.amount.denominator.value())
-  gap = (harmonic * f * p_below - p * f_below).abs()
-  f > 0 and match tolerance.unit {
-    :percent => gap * t_below * 100 <= t * p * f_below
-    :hertz => gap * t_below <= t * p_below * f_below
+  hertz.above > 0 and match tolerance.unit {
+    :percent => distance(hertz, peak) * t_below * 100 <= t * peak.numerator.value() * hertz.below
+    :hertz => distance(hertz, peak) * t_below <= t * peak.denominator.value() * hertz.below
   }
 }
 
-pub spec fn can_fit(hertz: Fraction, peak: Fraction, criteria: Criteria) -> Bool {
-  any harmonic in 1..=criteria.harmonics { fits(hertz, harmonic, peak, criteria.tolerance) }
+// How far the frequency is from the peak, times both of their denominators.
+spec fn distance(hertz: Rate, peak: Fraction) -> Int {
+  (hertz.above * peak.denominator.value() - peak.numerator.value() * hertz.below).abs()
 }
 
+spec fn harmonic_fits(hertz: Fraction, harmonic: Int, peak: Fraction, criteria: Criteria) -> Bool {
+  1 <= harmonic <= criteria.harmonics
+    and is_near(rates.of(hertz).times(harmonic), peak, criteria.tolerance)
+}
+
+// That's harmonic x centre + offset x spacing.
+spec fn sideband_at(sidebands: Sidebands, harmonic: Int, offset: Int) -> Rate {
+  rates.of(sidebands.centre).times(harmonic).plus(rates.of(sidebands.spacing).times(offset))
+}
+
+spec fn sideband_fits(
+  sidebands: Sidebands,
+  harmonic: Int,
+  offset: Int,
+  peak: Fraction,
+  criteria: Criteria,
+) -> Bool {
+  sidebands.centre.numerator.value() > 0
+    and sidebands.spacing.numerator.value() != 0
+    and 1 <= harmonic <= criteria.harmonics
+    and 1 <= offset.abs() <= criteria.sidebands
+    and is_near(sideband_at(sidebands, harmonic, offset), peak, criteria.tolerance)
+}
+
+spec fn fits(
+  signal: Signal,
+  harmonic: Int,
+  offset: Int,
+  peak: Fraction,
+  criteria: Criteria,
+) -> Bool {
+  if offset == 0 { return harmonic_fits(signal.hertz, harmonic, peak, criteria) }
+  signal.sidebands is some(sidebands) and sideband_fits(sidebands, harmonic, offset, peak, criteria)
+}
+
+pub spec fn can_fit(signal: Signal, peak: Fraction, criteria: Criteria) -> Bool {
+  any harmonic: Int {
+    any offset: Int { fits(signal, harmonic, offset, peak, criteria) }
+  }
+}
+
+// A signal has at most two matches: its nearest harmonic, and then its nearest sideband.
 pub fn matches(signals: [Signal], peak: Fraction, criteria: Criteria) -> List<Match> {
   // Every signal that fits is named, however many others do, and however much better they fit.
   claim every signal in signals {
-    if can_fit(signal.hertz, peak, criteria) {
+    if can_fit(signal, peak, criteria) {
       any found in result { found.signal == signal }
     }
   }
 
   // Nothing else is.
   claim every found in result {
-    signals.has(found.signal)
-      and found.harmonic <= criteria.harmonics
-      and fits(found.signal.hertz, found.harmonic, peak, criteria.tolerance)
+    signals.has(found.signal) and fits(found.signal, found.harmonic, found.offset, peak, criteria)
   }
 
   var found = List<Match>()
   for signal in signals {
-    harmonic = fitting_harmonic(signal.hertz, peak, criteria) else continue
-    found.push(Match { signal, harmonic })
+    if fitting_harmonic(signal.hertz, peak, criteria) is some(harmonic) {
+      found.push(Match { signal, harmonic })
+    }
+
+    if signal.sidebands is some(sidebands)
+        and fitting_sideband(sidebands, peak, criteria) is some(nearest) {
+      found.push(Match { signal, harmonic: nearest.harmonic, offset: nearest.offset })
+    }
   }
 
   found
@@ -56,9 +106,10 @@ pub fn matches(signals: [Signal], peak: Fraction, criteria: Criteria) -> List<Ma
 
 // Only the nearest harmonic has to be tried, since no other can fit if it doesn't.
 fn fitting_harmonic(hertz: Fraction, peak: Fraction, criteria: Criteria) -> Harmonic? {
-  claim (result is not none) == can_fit(hertz, peak, criteria)
   claim if result is some(harmonic) {
-    harmonic <= criteria.harmonics and fits(hertz, harmonic, peak, criteria.tolerance)
+    harmonic_fits(hertz, harmonic, peak, criteria)
+  } else {
+    every harmonic: Int { not harmonic_fits(hertz, harmonic, peak, criteria) }
   }
 
   if not hertz.is_positive() { return none }
@@ -69,15 +120,79 @@ fn fitting_harmonic(hertz: Fraction, peak: Fraction, criteria: Criteria) -> Harm
   harmonic = nearest_multiple(step, target, criteria.harmonics)
   gap = step.mul_int(harmonic).sub(target).abs()
 
-  amount = criteria.tolerance.amount
-  (scaled_gap, allowed) = match criteria.tolerance.unit {
-    :percent => (gap.mul(amount.denominator).mul_int(100), amount.numerator.mul(target))
-    :hertz =>
-      (gap.mul(amount.denominator), amount.numerator.mul(peak.denominator).mul(hertz.denominator))
+  if criteria.tolerance.allows(gap, peak, hertz.denominator) { harmonic } else { none }
+}
+
+// A sideband, and how far it is from a peak.
+data Candidate { harmonic: Harmonic, offset: Int, gap: Integer }
+
+// The nearest sideband, if that fits.
+fn fitting_sideband(sidebands: Sidebands, peak: Fraction, criteria: Criteria) -> Candidate? {
+  Sidebands { centre, spacing, .. } = sidebands
+  if criteria.sidebands == 0 or not centre.is_positive() or spacing.is_zero() { return none }
+
+  // All three frequencies, over a common denominator.
+  below = centre.denominator.mul(spacing.denominator)
+  step = centre.numerator.mul(spacing.denominator).mul(peak.denominator)
+  space = spacing.numerator.mul(centre.denominator).mul(peak.denominator)
+  nearest = try nearest_sideband(step, space, peak.numerator.mul(below), criteria)
+  if criteria.tolerance.allows(nearest.gap, peak, below) { nearest } else { none }
+}
+
+// Whether a frequency may be this far from the peak. The gap is over `below` times the peak's
+// denominator.
+fn Tolerance.allows(self, gap: Integer, peak: Fraction, below: Integer) -> Bool {
+  (scaled_gap, allowed) = match @unit {
+    :percent => (gap.mul(@amount.denominator).mul_int(100), @amount.numerator.mul(peak.numerator))
+    :hertz => (gap.mul(@amount.denominator), @amount.numerator.mul(peak.denominator))
   }
 
-  prove fits(hertz, harmonic, peak, criteria.tolerance) == (scaled_gap.value() <= allowed.value())
-  if scaled_gap.compare(allowed) <= 0 { harmonic } else { none }
+  scaled_gap.compare(allowed.mul(below)) <= 0
+}
+
+// The harmonic x `step` + offset x `space` that's above 0 and comes closest to `target`. There can
+// be far too many harmonics to try, but only a few offsets.
+fn nearest_sideband(
+  step: Integer,
+  space: Integer,
+  target: Integer,
+  criteria: Criteria,
+) -> Candidate? {
+  proved require step.value() > 0
+
+  var nearest: Candidate? = none
+  for offset in -criteria.sidebands..criteria.sidebands + 1 {
+    if offset == 0 { continue }
+    shift = space.mul_int(offset)
+    harmonic = nearest_above_zero(step, shift, target, criteria.harmonics) else continue
+    gap = step.mul_int(harmonic).add(shift).sub(target).abs()
+    candidate = Candidate { harmonic, offset, gap }
+    if nearest is some(best) and not candidate.beats(best) { continue }
+    nearest = candidate
+  }
+
+  nearest
+}
+
+// A tie goes to the offset nearer 0, then the smaller harmonic, then the negative offset.
+fn Candidate.beats(self, other: Candidate) -> Bool {
+  order = @gap.compare(other.gap)
+  if order != 0 { return order < 0 }
+  (@offset.abs(), @harmonic, @offset) < (other.offset.abs(), other.harmonic, other.offset)
+}
+
+// The number of steps from `start`, from 1 to `most`, that ends above 0 and closest to `target`.
+fn nearest_above_zero(step: Integer, start: Integer, target: Integer, most: Harmonic) -> Harmonic? {
+  proved require step.value() > 0
+
+  if start.add(step).sign() > 0 { return nearest_multiple(step, target.sub(start), most) }
+  if start.add(step.mul_int(most)).sign() <= 0 { return none }
+
+  // Search from the last step that isn't above 0.
+  division = start.neg().div_rem_floor(step) else panic("a step isn't 0")
+  skipped = division.quotient.to_int() else panic("it's less than `most`")
+  last = start.add(step.mul_int(skipped))
+  skipped + nearest_multiple(step, target.sub(last), most - skipped)
 }
 
 // The number of steps, from 1 to `most`, that comes closest to `target`.

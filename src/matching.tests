@@ -62,3 +62,89 @@ test "matching agrees with trying each harmonic" (
   found = matches(candidates, Fraction.whole(peak).mul(tenth), criteria)
   expect found.map(each => each.signal.part.name) == expected
 }
+
+fn with_sidebands(take centre: Fraction, take spacing: Fraction) -> Signal {
+  Signal { ..signal("a", Fraction.whole(0)), sidebands: Sidebands { cause: "a", centre, spacing } }
+}
+
+fn within(hertz: Str, harmonics: Harmonic, sidebands: Reach) -> Criteria {
+  Criteria { tolerance: Tolerance { amount: number(hertz), unit: :hertz }, harmonics, sidebands }
+}
+
+// The harmonic and the offset of each match.
+fn places(candidate: Signal, peak: Str, criteria: Criteria) -> List<(Int, Int)> {
+  matches([candidate], number(peak), criteria).map(found => (Int(found.harmonic), found.offset))
+}
+
+fn spaced(centre: Str, spacing: Str) -> Signal { with_sidebands(number(centre), number(spacing)) }
+
+test "sidebands are tried on each side, up to the limits, and the centre isn't one" {
+  (gear, criteria) = (spaced("100", "3"), within("0", 2, 2))
+  expect places(gear, "94", criteria) == [(1, -2)]
+  expect places(gear, "206", criteria) == [(2, 2)]
+  expect places(gear, each("91", "100", "109", "297"), criteria) == []
+  expect places(gear, "103", within("5", 2, 0)) == []
+}
+
+test "a sideband at the limit fits, and one a hair beyond it doesn't" {
+  (gear, criteria) = (spaced("0.7", "0.1"), within("0.01", 1, 1))
+  expect places(gear, each("0.79", "0.81"), criteria) == [(1, 1)]
+  expect places(gear, each("0.78999999999999999999", "0.81000000000000000001"), criteria) == []
+}
+
+test "a tie goes to the offset nearer 0, then the smaller harmonic, then the negative offset" {
+  criteria = within("1", 2, 20)
+  expect places(spaced("10", "1"), "16", criteria) == [(2, -4)]
+  expect places(spaced("10", "1"), "15", criteria) == [(1, 5)]
+  expect places(spaced("10", "1"), "10", within("1", 1, 20)) == [(1, -1)]
+  expect places(spaced("2", "10"), "13", criteria) == [(1, 1)]
+}
+
+test "a sideband at 0 Hz or below fits nothing, and doesn't hide one that's further off" {
+  expect places(spaced("10", "1"), "0.2", within("1", 2, 20)) == [(1, -9)]
+  expect places(spaced("10", "30"), "0.2", within("10", 4, 1)) == [(4, -1)]
+  expect places(spaced("10", "30"), "0.2", within("30", 3, 1)) == []
+}
+
+test "a fault whose centre or spacing is 0 has no sidebands" {
+  expect places(each(spaced("0", "10"), spaced("10", "0")), "10", within("5", 2, 2)) == []
+}
+
+test "a fault's own frequency comes before its sideband, if both fit" {
+  gear = Signal { ..spaced("10", "1"), hertz: number("1") }
+  expect places(gear, "9", within("0", 9, 1)) == [(9, 0), (1, -1)]
+}
+
+test "sidebands are found at any harmonic, without trying each" {
+  most = Int.max_value()
+  expect places(spaced("10", "1"), "{10 * i128(most) + 2}", within("0", most, 2)) == [(most, 2)]
+  expect places(spaced("1e-10", "100"), "1e-10", within("0", most, 20)) == [(1_000_000_000_001, -1)]
+}
+
+test "the sideband that's named is the first of all those that fit" (
+  centre: Tenths,
+  spacing: Tenths,
+  peak: Tenths,
+  amount: Tenths,
+  unit: Unit,
+  harmonics: Few,
+  sidebands: Reach,
+) {
+  // Everything is in tenths of a hertz, and each rank is (gap, |offset|, harmonic, offset).
+  var ranks = List<(Int, Int, Int, Int)>()
+  for harmonic in 1..=harmonics {
+    for offset in -sidebands..=sidebands {
+      hertz = harmonic * centre + offset * spacing
+      gap = (hertz - peak).abs()
+      is_close = if unit is :hertz { gap <= amount } else { 100 * gap <= amount * peak }
+      if offset != 0 and hertz > 0 and is_close {
+        ranks.push((gap, offset.abs(), harmonic, offset))
+      }
+    }
+  }
+
+  size = number(if unit is :hertz { "{amount}e-1" } else { "{amount}" })
+  criteria = Criteria { tolerance: Tolerance { amount: size, unit }, harmonics, sidebands }
+  expect places(spaced("{centre}e-1", "{spacing}e-1"), "{peak}e-1", criteria)
+    == ranks.sorted().first_items(1).map(rank => (rank.2, rank.3))
+}

@@ -15,6 +15,10 @@ pub spec fn Rate.equals(self, number: Fraction) -> Bool {
 
 pub spec fn Rate.times(self, count: Int) -> Rate { Rate { above: @above * count, below: @below } }
 
+pub spec fn Rate.plus(self, other: Rate) -> Rate {
+  Rate { above: @above * other.below + other.above * @below, below: @below * other.below }
+}
+
 pub spec fn Rate.scaled(self, factor: Fraction) -> Rate {
   Rate { above: @above * factor.numerator.value(), below: @below * factor.denominator.value() }
 }
