@@ -3,7 +3,7 @@ import cli
 import io
 import system
 import ./gearbox { Gearbox }
-import ./matching { Criteria, Harmonic }
+import ./matching { Criteria, Harmonic, Reach }
 import ./measurements { Peak, Rpm, WrittenTolerance }
 import ./report
 
@@ -21,13 +21,17 @@ data Labeling {
   rpm: Rpm,                     // the speed of the input shaft
   tolerance: WrittenTolerance,  // how far off a peak a part may be, as in 0.5% or 0.1Hz
   harmonics: Harmonic = 1,      // also try each frequency's multiples, up to N
+  sidebands: Reach = 0,         // also try up to N sidebands on each side of a centre
 }
 
 Command is cli.Cli
 Running is cli.Cli { rpm as "--rpm N" }
 
 Labeling is cli.Cli {
-  rpm as "--rpm N", tolerance as "--tolerance T", harmonics as "--harmonics N"
+  rpm as "--rpm N",
+  tolerance as "--tolerance T",
+  harmonics as "--harmonics N",
+  sidebands as "--sidebands N"
 }
 
 fn Command.train(self) -> cli.File {
@@ -103,6 +107,7 @@ fn run(command: Command) {
           and labeled == measured
           and criteria.tolerance == labeling.tolerance.value
           and criteria.harmonics == labeling.harmonics
+          and criteria.sidebands == labeling.sidebands
           and io.printed() == listing.bytes + warnings.bytes
       }
   }
@@ -117,7 +122,12 @@ fn run(command: Command) {
     :ratios(_) => report.ratios(gearbox)
     :frequencies(_, running) => report.frequencies(gearbox, running.rpm)
     :label(_, peaks, labeling) => {
-      criteria = Criteria { tolerance: labeling.tolerance.value, harmonics: labeling.harmonics }
+      criteria = Criteria {
+        tolerance: labeling.tolerance.value,
+        harmonics: labeling.harmonics,
+        sidebands: labeling.sidebands,
+      }
+
       report.labels(gearbox, labeling.rpm, read_peaks(peaks), criteria)
     }
   }

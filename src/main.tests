@@ -487,6 +487,70 @@ test "--harmonics can be as large as any count" with scenarios {
   with_tool(() => expect_harmonics_up_to(Int.max_value()))
 }
 
+test "a sideband blames the gear that spaces it, and counts like any other blame" with scenarios {
+  with_tool(() => {
+    command = "label turbine - --rpm 18 --tolerance 0.1% --harmonics 4 --sidebands 2"
+    expect run_command(command, input: "562.29").stdout.starts_with("""
+      562.29 Hz: changed, ambiguous by the exact method
+        old    gear low-gear                     4 x meshing with middle-pinion, sideband +1  562.5900 Hz
+        exact  mesh low-gear with middle-pinion  4 x meshing                                  562.2857 Hz
+        exact  gear high-pinion                  meshing with middle-gear, sideband +1        562.2857 Hz
+
+      """)
+  })
+}
+
+test "no sidebands are looked for by default, or with 0" with scenarios {
+  with_tool(() => {
+    command = "label turbine - --rpm 18 --tolerance 0.1% --harmonics 4{each("", " --sidebands 0")}"
+    expect run_command(command, input: "513.39\n562.29\n") == printed("""
+      513.39 Hz: unidentified
+        old    nothing fits
+        exact  nothing fits
+
+      562.29 Hz: changed
+        old    nothing fits
+        exact  mesh low-gear with middle-pinion  4 x meshing  562.2857 Hz
+
+      2 peaks: 1 changed, 0 ambiguous, 1 unidentified
+      """)
+  })
+}
+
+test "both methods try just the sidebands that are asked for" with scenarios {
+  with_tool(() => {
+    // The middle gear spaces its sidebands by 24 Hz, around 2,112 Hz.
+    write_file("t", whole_ratios_with(""))
+    for last in 1..=20 {
+      command = "label t - --rpm 60 --tolerance 0Hz --sidebands {last}"
+      output = run_command(command, input: "{2112 + 24 * last}\n{2136 + 24 * last}").stdout
+      shown =
+        "gear middle-gear meshing with high-pinion, sideband +{last} {2112 + 24 * last}.0000 Hz"
+      expect row(output, "  old    gear middle-gear") == "old {shown}"
+      expect row(output, "  exact  gear middle-gear") == "exact {shown}"
+    }
+  })
+}
+
+test "--sidebands has to be from 0 to 20" with scenarios {
+  with_tool(() => {
+    command = "label turbine peaks --rpm 18 --tolerance 1% --sidebands"
+    for count in ["21", "-1"] {
+      expect run_command("{command} {count}")
+        == stopped(2, "--sidebands must be 0 to 20 (see --help)")
+    }
+
+    for word in ["1.5", "all"] {
+      expect run_command("{command} {word}")
+        == stopped(2, "--sidebands has to be an integer (see --help)")
+    }
+
+    for odd in ["", "=", " 18446744073709551616"] {
+      expect run_command("{command}{odd}").exit_code == 2
+    }
+  })
+}
+
 test "peaks keep their order and their repeats, and there may be none" with scenarios {
   with_tool(() => {
     expect row(label_turbine("78\n7.7e1\n78").stdout, "7").lines()

@@ -19,6 +19,12 @@ pub data Criteria { tolerance: Tolerance, harmonics: Harmonic, sidebands: Reach 
 // but a harmonic of the signal's own frequency.
 pub data Match { signal: Signal, harmonic: Harmonic, offset: Int = 0 }
 
+pub fn Match.hertz(self) -> Fraction {
+  if @offset == 0 { return @signal.hertz.times(@harmonic) }
+  sidebands = @signal.sidebands else panic("a sideband fitted")
+  sidebands.centre.times(@harmonic).add(sidebands.spacing.times(@offset))
+}
+
 // Whether the frequency is above 0 and within the tolerance of the peak, with the denominators
 // multiplied out. So a part that stands still fits nothing.
 spec fn is_near(hertz: Rate, peak: Fraction, tolerance: Tolerance) -> Bool {

@@ -3,7 +3,7 @@ import unicode
 import ./fraction { Fraction }
 import ./gearbox { Gearbox }
 import ./label { Finding, Label }
-import ./matching { Criteria }
+import ./matching { Criteria, Harmonic, Match }
 import ./measurements { Peak, Rpm }
 import ./signals { Part, Signal }
 import ./tooth_counts { Stage, doubtful_stages }
@@ -202,9 +202,24 @@ fn finding_rows(method: Str, finding: Finding) -> List<List<Text>> {
 
   if finding.matches.is_empty() { return [[method, "nothing fits"]] }
   finding.matches.map(found => {
-    signal = found.signal
-    cause = if found.harmonic == 1 { signal.cause } else { "{found.harmonic} x {signal.cause}" }
-    hertz = signal.hertz.mul(Fraction.whole(found.harmonic))
-    [method, "{signal.part}", cause, "{hertz.to_fixed(places)} Hz"]
+    [method, "{found.signal.part}", cause(found), "{found.hertz().to_fixed(places)} Hz"]
   })
+}
+
+fn cause(found: Match) -> Text {
+  if found.offset == 0 { return multiple(found.harmonic, found.signal.cause) }
+  "{centre_name(found.signal, found.harmonic)}, sideband {signed(found.offset)}"
+}
+
+fn centre_name(signal: Signal, harmonic: Harmonic) -> Text {
+  sidebands = signal.sidebands else panic("a sideband fitted")
+  multiple(harmonic, sidebands.cause)
+}
+
+fn multiple(harmonic: Harmonic, name: Str) -> Text {
+  if harmonic == 1 { name } else { "{harmonic} x {name}" }
+}
+
+fn signed(offset: Int) -> Text {
+  if offset > 0 { "+{offset}" } else { "{offset}" }
 }
