@@ -16,8 +16,9 @@ pub type Reach = Int where 0 <= it <= 20
 pub data Criteria { tolerance: Tolerance, harmonics: Harmonic, sidebands: Reach = 0 }
 
 // The sideband at `harmonic` x centre + `offset` x spacing. With an offset of 0, it's no sideband,
-// but a harmonic of the signal's own frequency.
-pub data Match { signal: Signal, harmonic: Harmonic, offset: Int = 0 }
+// but a harmonic of the signal's own frequency. `position` is where the signal is in its method's
+// list.
+pub data Match { signal: Signal, position: Size, harmonic: Harmonic, offset: Int = 0 }
 
 pub fn Match.hertz(self) -> Fraction {
   if @offset == 0 { return @signal.hertz.times(@harmonic) }
@@ -92,18 +93,19 @@ pub fn matches(signals: [Signal], peak: Fraction, criteria: Criteria) -> List<Ma
 
   // Nothing else is.
   claim every found in result {
-    signals.has(found.signal) and fits(found.signal, found.harmonic, found.offset, peak, criteria)
+    signals.get(found.position) == found.signal
+      and fits(found.signal, found.harmonic, found.offset, peak, criteria)
   }
 
   var found = List<Match>()
-  for signal in signals {
+  for position, signal in signals {
     if fitting_harmonic(signal.hertz, peak, criteria) is some(harmonic) {
-      found.push(Match { signal, harmonic })
+      found.push(Match { signal, position, harmonic })
     }
 
     if signal.sidebands is some(sidebands)
         and fitting_sideband(sidebands, peak, criteria) is some(nearest) {
-      found.push(Match { signal, harmonic: nearest.harmonic, offset: nearest.offset })
+      found.push(Match { signal, position, harmonic: nearest.harmonic, offset: nearest.offset })
     }
   }
 

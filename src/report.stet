@@ -5,6 +5,7 @@ import ./gearbox { Gearbox }
 import ./label { Finding, Label }
 import ./matching { Criteria, Harmonic, Match }
 import ./measurements { Peak, Rpm }
+import ./sideband_tally { Tally }
 import ./signals { Part, Signal }
 import ./tooth_counts { Stage, doubtful_stages }
 import ./train { housing }
@@ -88,10 +89,15 @@ pub fn labels(gearbox: Gearbox, rpm: Rpm, peaks: [Peak], criteria: Criteria) -> 
     })
     and result.starts_with(listed.text)
 
+  exact_signals = gearbox.exact_signals(rpm)
   old_signals = gearbox.old_signals(rpm)
-  Entries { text, changed, ambiguous, unidentified } =
-    entries(peaks, gearbox.exact_signals(rpm), old_signals, criteria)
+  Entries { text, changed, ambiguous, unidentified, by_exact, by_old } =
+    entries(peaks, exact_signals, old_signals, criteria)
   var output = text
+  if criteria.sidebands > 0 {
+    output.add(sideband_table(exact_signals, by_exact, old_signals, by_old))
+  }
+
   changes = if old_signals is none { "" } else { "{changed} changed, " }
   total = peaks.size.with_noun("peak", "peaks")
   output.add("{total}: {changes}{ambiguous} ambiguous, {unidentified} unidentified\n")
@@ -99,8 +105,15 @@ pub fn labels(gearbox: Gearbox, rpm: Rpm, peaks: [Peak], criteria: Criteria) -> 
   output
 }
 
-// What's printed for a list of peaks, and how many have each verdict.
-data Entries { text: Text = "", changed: Int = 0, ambiguous: Int = 0, unidentified: Int = 0 }
+// What's printed for a list of peaks, how many have each verdict, and which sidebands they show.
+data Entries {
+  text: Text = "",
+  changed: Int = 0,
+  ambiguous: Int = 0,
+  unidentified: Int = 0,
+  by_exact: Tally,
+  by_old: Tally,
+}
 
 fn entries(peaks: [Peak], exact: [Signal], rounded: [Signal]?, criteria: Criteria) -> Entries {
   // Each peak has one entry, in order, and each total counts the peaks that have its verdict.
@@ -113,12 +126,14 @@ fn entries(peaks: [Peak], exact: [Signal], rounded: [Signal]?, criteria: Criteri
   claim result.unidentified
     == peaks.count(peak => Label.of(peak.hertz, exact, rounded, criteria).is_unidentified())
 
-  var all = Entries {}
+  var all = Entries { by_exact: Tally.new(), by_old: Tally.new() }
   for peak in peaks {
     label = Label.of(peak.hertz, exact, rounded, criteria)
     if label.is_changed { all.changed += 1 }
     if label.is_ambiguous() { all.ambiguous += 1 }
     if label.is_unidentified() { all.unidentified += 1 }
+    all.by_exact.add(label.by_exact.matches)
+    if label.by_old is some(by_old) { all.by_old.add(by_old.matches) }
     all.text.add(entry(peak, label))
   }
 
@@ -203,6 +218,23 @@ fn finding_rows(method: Str, finding: Finding) -> List<List<Text>> {
   if finding.matches.is_empty() { return [[method, "nothing fits"]] }
   finding.matches.map(found => {
     [method, "{found.signal.part}", cause(found), "{found.hertz().to_fixed(places)} Hz"]
+  })
+}
+
+fn sideband_table(exact: [Signal], by_exact: Tally, rounded: [Signal]?, by_old: Tally) -> Text {
+  var rows = List<List<Text>>()
+  if rounded is some(signals) { rows.append(family_rows("  old", signals, by_old)) }
+  rows.append(family_rows("  exact", exact, by_exact))
+  "Sidebands on both sides:\n{unicode.format_table(rows, [:left, :left, :left, :left])}\n"
+}
+
+fn family_rows(method: Str, signals: [Signal], tally: Tally) -> List<List<Text>> {
+  families = tally.on_both_sides()
+  if families.is_empty() { return [[method, "none"]] }
+  families.map(family => {
+    signal = signals[family.centre.fault]
+    offsets = family.offsets.map(signed).join(" ")
+    [method, "{signal.part}", centre_name(signal, family.centre.harmonic), offsets]
   })
 }
 

@@ -1,0 +1,41 @@
+import ./fraction { Fraction }
+import ./signals { Part, Signal }
+
+const signal = Signal {
+  part: Part { kind: :gear, name: "a" },
+  cause: "fault",
+  hertz: Fraction.whole(1),
+}
+
+type Few = Int where 1 <= it <= 3
+type Offset = Int where -2 <= it <= 2
+data Row { fault: Few, harmonic: Few, offset: Offset }
+
+fn families_in(rows: [Row]) -> List<Family> {
+  var tally = Tally.new()
+  for Row { fault, harmonic, offset } in rows {
+    tally.add([Match { signal, position: fault, harmonic, offset }])
+  }
+
+  tally.on_both_sides()
+}
+
+test "a fault's own frequency is on neither side" {
+  rows = [0, each(-1, 1)].map(offset => Row { fault: 1, harmonic: 1, offset })
+  expect families_in(rows) == []
+}
+
+test "the families are those with a row on each side, in whatever order" (rows: List<Row>) {
+  var expected = List<Family>()
+  for fault in 1..=3 {
+    for harmonic in 1..=3 {
+      below = [-2, -1].filter(offset => rows.has(Row { fault, harmonic, offset }))
+      above = [1, 2].filter(offset => rows.has(Row { fault, harmonic, offset }))
+      if below.is_empty() or above.is_empty() { continue }
+      expected.push(Family { centre: Centre { fault, harmonic }, offsets: below + above })
+    }
+  }
+
+  expect families_in(rows) == expected
+  expect families_in(rows.reversed() + rows) == expected
+}
