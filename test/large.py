@@ -9,6 +9,7 @@ from pathlib import Path
 STAGES = 500
 RINGS = 200
 PEAKS = 100_000
+SIDEBAND_PEAKS = 10_000
 
 
 def run(*arguments):
@@ -62,3 +63,16 @@ turbine = Path(__file__).parent.parent / "examples" / "turbine.train"
 labels = run("label", turbine, "peaks", "--rpm", "18", "--tolerance", "1%", "--harmonics", "5")
 assert sum(" Hz: " in line for line in labels) == PEAKS
 assert labels[-1].startswith("100,000 peaks: ")
+
+# With the most sidebands and harmonics, and two of the ring's sidebands around each harmonic of its
+# mesh. Their centre is 29.7 Hz, and their spacing 0.9 Hz.
+pairs = [f"{297 * h + 9 * k}e-1\n" for h in range(1, SIDEBAND_PEAKS // 2 + 1) for k in [-2, 1]]
+random.shuffle(pairs)
+Path("peaks").write_text("".join(pairs))
+options = ["--tolerance", "0Hz", "--harmonics", str(2**63 - 1), "--sidebands", "20"]
+labels = run("label", turbine, "peaks", "--rpm", "18", *options)
+table = [line.split() for line in labels[labels.index("Sidebands on both sides:") :]]
+for method in ["old", "exact"]:
+    assert [" ".join(row[3:]) for row in table if row[:3] == [method, "gear", "ring"]] == [
+        f"{h} x " * (h > 1) + "meshing with planet -2 +1" for h in range(1, SIDEBAND_PEAKS // 2 + 1)
+    ]

@@ -10,7 +10,7 @@ import os
 import random
 import re
 import subprocess
-from collections import Counter, namedtuple
+from collections import Counter, defaultdict, namedtuple
 from fractions import Fraction
 from pathlib import Path
 
@@ -235,11 +235,15 @@ def old_signals(train, exact_speeds, input_hertz):
         seen["races that turn opposite ways"] += speeds[a] * speeds[b] < 0
     unknown = [f"bearing {each.name}" for each in train.bearings if "pump" in each.races]
     seen["a bearing that only the exact method knows"] += len(unknown)
-    return {
-        (part, cause): hertz
-        for (part, cause), hertz in signals.items()
-        if part not in unknown and "pump" not in part + cause
-    }
+
+    # Its shafts and gears go from the rotor on, however they were declared.
+    order = [(f"shaft {shaft}", "rotation") for shaft in spins]
+    for a, b in [(ring, planet), (planet, sun), (low, middle_pinion), (middle, high)]:
+        first, second, _ = next(mesh for mesh in train.meshes if {a, b} == set(mesh[:2]))
+        order.append((f"mesh {first.name} with {second.name}", "meshing"))
+        order += [(f"gear {x.name}", f"tooth against {y.name}") for x, y in [(a, b), (b, a)]]
+    order += [key for key in signals if key[0].startswith("bearing") and key[0] not in unknown]
+    return {key: signals[key] for key in order}
 
 
 def exact_signals(train, speeds, input_hertz):
@@ -260,6 +264,28 @@ def exact_signals(train, speeds, input_hertz):
         for cause, order in orders.items():
             signals[f"bearing {name}", cause] = hertz(*races) * order
     return signals
+
+
+def sidebands_of(train, signals):
+    """The centre's name, the centre and the spacing, for each fault that has sidebands."""
+    found = {}
+    for first, second, _ in train.meshes:
+        for gear, mate in [(first, second), (second, first)]:
+            fault = f"gear {gear.name}", f"tooth against {mate.name}"
+            if fault in signals:
+                centre = signals[f"mesh {first.name} with {second.name}", "meshing"]
+                found[fault] = f"meshing with {mate.name}", centre, signals[fault]
+    for name, races, orders in train.bearings:
+        part = f"bearing {name}"
+        if (part, "cage (FTF)") in signals:
+            cage = signals[part, "cage (FTF)"]
+            between = cage / orders["cage (FTF)"]
+            spacings = {"inner race (BPFI)": between, "roller (BSF)": cage}
+            if any(train.carriers.get(race, HOUSING) != HOUSING for race in races):
+                spacings = {"outer race (BPFO)": between, "roller (BSF)": between - cage}
+            for cause, spacing in spacings.items():
+                found[part, cause] = cause, signals[part, cause], spacing
+    return {fault: each for fault, each in found.items() if each[1] and each[2]}
 
 
 def warnings(train):
@@ -330,38 +356,94 @@ def check_frequencies(rpm, exact, old, warned):
     expect(run("frequencies", "train", "--rpm", rpm), (0, rows + footer + warned, ""))
 
 
-def fitting_rows(method, signals, peak, width, harmonics):
-    rows = []
-    for (part, cause), hertz in signals.items():
-        gap, harmonic = min((abs(n * hertz - peak), n) for n in range(1, harmonics + 1))
-        if hertz > 0 and gap <= width:
-            multiple = f"{harmonic} x {cause}" if harmonic > 1 else cause
-            rows.append([method, part, multiple, f"{fixed(harmonic * hertz)} Hz"])
-    return rows
+def multiple(harmonic, name):
+    return f"{harmonic} x {name}" if harmonic > 1 else name
 
 
-def check_labels(rpm, exact, old, warned):
+class Method:
+    def __init__(self, name, train, signals, harmonics, reach):
+        self.name, self.signals, self.harmonics = name, signals, range(1, harmonics + 1)
+        self.sidebands = sidebands_of(train, signals)
+        self.offsets = [k for k in range(-reach, reach + 1) if k]
+        self.shown = defaultdict(set)
+
+    def fitting_rows(self, peak, width):
+        rows = []
+        for (part, cause), hertz in self.signals.items():
+            gap, h = min((abs(h * hertz - peak), h) for h in self.harmonics)
+            is_own_fit = hertz > 0 and gap <= width
+            if is_own_fit:
+                rows.append([self.name, part, multiple(h, cause), f"{fixed(h * hertz)} Hz"])
+            if (part, cause) not in self.sidebands:
+                continue
+
+            name, centre, spacing = self.sidebands[part, cause]
+            tried = ((h, k, h * centre + k * spacing) for h in self.harmonics for k in self.offsets)
+            low, high = peak - width, peak + width
+            near = [(abs(at - peak), abs(k), h, k, at) for h, k, at in tried if low <= at <= high]
+            fitting = sorted(each for each in near if each[-1] > 0)
+            seen["a sideband that's near, but not above 0"] += len(fitting) < len(near)
+            if fitting:
+                gap, _, h, k, at = fitting[0]
+                shown = f"{multiple(h, name)}, sideband {k:+}"
+                rows.append([self.name, part, shown, f"{fixed(at)} Hz"])
+                self.shown[part, cause, h].add(k)
+                seen[f"a sideband of {name.split()[0]} by the {self.name} method"] += 1
+                seen["sidebands that tie"] += sum(each[0] == gap for each in fitting) > 1
+                seen["a fault and its sideband both fit"] += is_own_fit
+        return rows
+
+    def both_sides(self):
+        rows = []
+        for (part, cause), h in itertools.product(self.signals, self.harmonics):
+            offsets = sorted(self.shown[part, cause, h])
+            if offsets and offsets[0] < 0 < offsets[-1]:
+                name = multiple(h, self.sidebands[part, cause][0])
+                rows.append([self.name, part, name, " ".join(f"{k:+}" for k in offsets)])
+                seen[f"both sides by the {self.name} method"] += 1
+                seen["both sides of a harmonic"] += h > 1
+        return rows or [[self.name, "none"]]
+
+
+def any_peaks(methods, reach):
+    """Peaks at some of the methods' frequencies, and around a few centres, in no order."""
+    near = [hertz for method in methods for hertz in method.signals.values()]
+    near = [hertz for hertz in near if hertz > Fraction(1, 100)]
+    peaks = [random.choice(near) * random.choice([1, 1, 2]) for _ in range(12) if near]
+    spaced = [each for method in methods for each in method.sidebands.values()]
+    if reach and spaced:
+        del peaks[3:]
+        for _, centre, spacing in random.choices(spaced, k=3):
+            h = random.choice([1, 1, 2])
+            offsets = [random.randint(-reach - 1, reach + 1) for _ in range(3)]
+            peaks += [h * centre + k * spacing for k in offsets]
+        peaks.append(Fraction(1, 50))
+    random.shuffle(peaks)
+    return [fixed(peak, 3) for peak in peaks if peak > Fraction(1, 100)]
+
+
+def check_labels(train, rpm, exact, old, warned, reach):
     amount, unit = random.choice([("0", "Hz"), ("0.05", "Hz"), ("0.25", "%"), ("3", "%")])
     harmonics = random.choice([1, 1, 3])
-    near = [hertz for hertz in [*exact.values(), *old.values()] if hertz > Fraction(1, 100)]
-    peaks = [fixed(random.choice(near) * random.choice([1, 1, 2]), 3) for _ in range(12) if near]
+    named = {"old": old, "exact": exact} if old else {"exact": exact}
+    methods = [Method(name, train, signals, harmonics, reach) for name, signals in named.items()]
+    peaks = any_peaks(methods, reach)
     Path("peaks").write_text("\n".join(peaks))
     options = ["--rpm", rpm, "--tolerance", amount + unit, "--harmonics", str(harmonics)]
-    code, output, errors = run("label", "train", "peaks", *options)
+    code, output, errors = run("label", "train", "peaks", *options, "--sidebands", str(reach))
     expect((code, errors), (0, ""))
 
-    methods = {"old": old, "exact": exact} if old else {"exact": exact}
     totals = Counter()
     for written in peaks:
         peak = Fraction(written)
         width = Fraction(amount) * (peak / 100 if unit == "%" else 1)
         rows, blamed = [], {}
-        for method, signals in methods.items():
-            fitting = fitting_rows(method, signals, peak, width, harmonics)
-            blamed[method] = {row[1] for row in fitting}
-            rows += fitting or [[method, "nothing fits"]]
+        for method in methods:
+            fitting = method.fitting_rows(peak, width)
+            blamed[method.name] = {row[1] for row in fitting}
+            rows += fitting or [[method.name, "nothing fits"]]
 
-        several = [method for method in methods if len(blamed[method]) > 1]
+        several = [name for name, parts in blamed.items() if len(parts) > 1]
         words = []
         if old and blamed["old"] != blamed["exact"]:
             words.append("changed")
@@ -374,15 +456,16 @@ def check_labels(rpm, exact, old, warned):
         seen.update(words or ["identified"])
         seen["three parts fit"] += len(blamed["exact"]) >= 3
 
-        # The order of a peak's rows isn't a rule.
         end = output.index([""])
         expect(output[0], [f"{written} Hz: {', '.join(words) or 'identified'}"])
-        expect(sorted(output[1:end]), sorted(rows))
+        expect(output[1:end], rows)
         output = output[end + 1 :]
 
     counted = (["changed"] if old else []) + ["ambiguous", "unidentified"]
     summary = f"{len(peaks)} peaks: " + ", ".join(f"{totals[word]} {word}" for word in counted)
-    expect(output, [[summary]] + ([] if old else NO_OLD_METHOD) + warned)
+    families = [row for method in methods for row in method.both_sides()]
+    table = [["Sidebands on both sides:"], *families, [""]] if reach else []
+    expect(output, table + [[summary]] + ([] if old else NO_OLD_METHOD) + warned)
 
 
 def check(train):
@@ -403,7 +486,8 @@ def check(train):
     warned = warnings(train)
     check_ratios(train, speeds, warned)
     check_frequencies(rpm, exact, old, warned)
-    check_labels(rpm, exact, old, warned)
+    for reach in [0, random.choice([1, 2, 3, 20])]:
+        check_labels(train, rpm, exact, old, warned, reach)
 
 
 random.seed(1)
@@ -432,5 +516,16 @@ CASES = [
     "ambiguous by the old method",
     "ambiguous by the exact method",
     "ambiguous by both methods",
+    *(
+        f"a sideband of {centre} by the {method} method"
+        for centre in ["meshing", "roller", "outer", "inner"]
+        for method in ["old", "exact"]
+    ),
+    "a sideband that's near, but not above 0",
+    "sidebands that tie",
+    "a fault and its sideband both fit",
+    "both sides by the old method",
+    "both sides by the exact method",
+    "both sides of a harmonic",
 ]
 assert all(seen[case] >= 20 for case in CASES), seen
