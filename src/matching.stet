@@ -128,7 +128,11 @@ fn fitting_harmonic(hertz: Fraction, peak: Fraction, criteria: Criteria) -> Harm
   harmonic = nearest_multiple(step, target, criteria.harmonics)
   gap = step.mul_int(harmonic).sub(target).abs()
 
-  if criteria.tolerance.allows(gap, peak, hertz.denominator) { harmonic } else { none }
+  if criteria.tolerance.allows(gap, target, peak.denominator, hertz.denominator) {
+    harmonic
+  } else {
+    none
+  }
 }
 
 // A sideband, and how far it is from a peak.
@@ -143,19 +147,29 @@ fn fitting_sideband(sidebands: Sidebands, peak: Fraction, criteria: Criteria) ->
   below = centre.denominator.mul(spacing.denominator)
   step = centre.numerator.mul(spacing.denominator).mul(peak.denominator)
   space = spacing.numerator.mul(centre.denominator).mul(peak.denominator)
-  nearest = try nearest_sideband(step, space, peak.numerator.mul(below), criteria)
-  if criteria.tolerance.allows(nearest.gap, peak, below) { nearest } else { none }
+  target = peak.numerator.mul(below)
+  nearest = try nearest_sideband(step, space, target, criteria)
+  if criteria.tolerance.allows(nearest.gap, target, peak.denominator, below) {
+    nearest
+  } else {
+    none
+  }
 }
 
-// Whether a frequency may be this far from the peak. The gap is over `below` times the peak's
-// denominator.
-fn Tolerance.allows(self, gap: Integer, peak: Fraction, below: Integer) -> Bool {
+// Whether a frequency may be this far from the peak. Both are over `peak_below` times `below`.
+inline fn Tolerance.allows(
+  self,
+  gap: Integer,
+  peak: Integer,
+  peak_below: Integer,
+  below: Integer,
+) -> Bool {
   (scaled_gap, allowed) = match @unit {
-    :percent => (gap.mul(@amount.denominator).mul_int(100), @amount.numerator.mul(peak.numerator))
-    :hertz => (gap.mul(@amount.denominator), @amount.numerator.mul(peak.denominator))
+    :percent => (gap.mul(@amount.denominator).mul_int(100), @amount.numerator.mul(peak))
+    :hertz => (gap.mul(@amount.denominator), @amount.numerator.mul(peak_below).mul(below))
   }
 
-  scaled_gap.compare(allowed.mul(below)) <= 0
+  scaled_gap.compare(allowed) <= 0
 }
 
 // The harmonic x `step` + offset x `space` that's above 0 and comes closest to `target`. There can
