@@ -1,6 +1,6 @@
 // Which shaft a mesh has to be seen from, and how many gears take part in it. The claims of the
 // parser and of the frequencies are in these terms, and none of this runs.
-import ./train { Gear, Mesh, Shaft, housing }
+import ./train { Bearing, Gear, Mesh, Shaft, housing }
 
 // The housing comes first, and every other shaft comes after its carrier.
 pub spec fn are_in_order(shafts: [Shaft]) -> Bool {
@@ -11,6 +11,10 @@ pub spec fn are_in_order(shafts: [Shaft]) -> Bool {
 
 pub spec fn carrier_of(shafts: [Shaft], shaft: Int) -> Int {
   shafts.get(shaft)?.carrier else housing
+}
+
+pub spec fn has_orbiting_race(shafts: [Shaft], bearing: Bearing) -> Bool {
+  any race in [bearing.shaft, bearing.support] { carrier_of(shafts, race) != housing }
 }
 
 // Whether a gear on `shaft` can be centered on the axis of `frame`, as a sun or a ring is. It

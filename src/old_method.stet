@@ -1,7 +1,7 @@
 // The frequencies that the old module gives, for a train that has the layout it was written for.
 part proofs/old_method
 
-import ./axes { are_in_order, carrier_of }
+import ./axes { are_in_order, carrier_of, has_orbiting_race }
 import ./fraction { Fraction }
 import ./old_module { GearboxOrders, OldModule, Order }
 import ./rates { Rate }
@@ -57,7 +57,13 @@ pub fn rounded(
       race = ratios.turns(bearing.shaft, bearing.support).scaled(input_hertz)
       any OldModule.bearing(geometry) returned orders {
         identical(geometry, bearing.geometry)
-          and has_every_fault(result, bearing.name, orders, race)
+          and has_every_fault(
+            result,
+            bearing.name,
+            orders,
+            race,
+            has_orbiting_race(train.shafts, bearing),
+          )
       }
     }
   }
@@ -75,6 +81,7 @@ pub fn rounded(
                 bearing.name,
                 orders,
                 rates.turns(speeds, bearing.shaft, bearing.support).scaled(input_hertz),
+                has_orbiting_race(train.shafts, bearing),
               )
           }
         }
@@ -89,7 +96,13 @@ pub fn rounded(
           identical(geometry, bearing.geometry) and any turning in result {
             turning.part.kind is :shaft
               and turning.part.name == train.shafts[shaft].name
-              and has_every_fault(result, bearing.name, orders, rates.of(turning.hertz))
+              and has_every_fault(
+                result,
+                bearing.name,
+                orders,
+                rates.of(turning.hertz),
+                has_orbiting_race(train.shafts, bearing),
+              )
           }
         }
       }
@@ -266,7 +279,13 @@ fn bearing_signals(train: Train, ratios: Ratios, input_hertz: Fraction) -> List<
       any OldModule.bearing(geometry) returned orders {
         identical(geometry, bearing.geometry) and every race: Rate {
           if ratios.gives(race, bearing.shaft, bearing.support, input_hertz) {
-            has_every_fault(result, bearing.name, orders, race)
+            has_every_fault(
+              result,
+              bearing.name,
+              orders,
+              race,
+              has_orbiting_race(train.shafts, bearing),
+            )
           }
         }
       }
@@ -280,7 +299,13 @@ fn bearing_signals(train: Train, ratios: Ratios, input_hertz: Fraction) -> List<
     prove any OldModule.bearing(geometry) returned orders {
       identical(geometry, bearing.geometry) and every race: Rate {
         if ratios.gives(race, bearing.shaft, bearing.support, input_hertz) {
-          has_every_fault(faults, bearing.name, orders, race)
+          has_every_fault(
+            faults,
+            bearing.name,
+            orders,
+            race,
+            has_orbiting_race(train.shafts, bearing),
+          )
         }
       }
     }

@@ -67,6 +67,35 @@ pub proof fn rate_of_multiple(rate: Rate, number: Fraction, count: Int, multiple
   claim rate.times(count).equals(multiple)
 }
 
+pub proof fn rate_of_difference(a: Rate, b: Rate, x: Fraction, y: Fraction, difference: Fraction) {
+  require a.equals(x), b.equals(y), difference.is_difference(x, y)
+  claim a.plus(b.times(-1)).equals(difference)
+
+  (left, right, below) = (a.above * b.below, b.above * a.below, a.below * b.below)
+  prove x.is_quotient(left, below)
+  prove y.is_quotient(right, below)
+  quotient_of_difference(x, y, difference, left, right, below)
+}
+
+proof fn quotient_of_difference(
+  a: Fraction,
+  b: Fraction,
+  difference: Fraction,
+  x: Int,
+  y: Int,
+  below: Int,
+) {
+  require a.is_quotient(x, below), b.is_quotient(y, below), difference.is_difference(a, b)
+  claim difference.is_quotient(x - y, below)
+
+  (a_below, b_below) = (a.denominator.value(), b.denominator.value())
+  cross = a.numerator.value() * b_below - b.numerator.value() * a_below
+  prove cross * below == (x - y) * (a_below * b_below)
+  prove a_below * b_below > 0
+  prove difference.numerator.value() * below * (a_below * b_below)
+    == (x - y) * difference.denominator.value() * (a_below * b_below)
+}
+
 pub proof fn quotient_of_sum(a: Fraction, b: Fraction, sum: Fraction, x: Int, y: Int, below: Int) {
   require a.is_quotient(x, below), b.is_quotient(y, below), sum.is_sum(a, b)
   claim sum.is_quotient(x + y, below)

@@ -1,10 +1,10 @@
 // The frequencies at which each part vibrates when it's worn.
 part expected_signals
 
-import ./axes { contacts_of_each }
+import ./axes { contacts_of_each, has_orbiting_race }
 import ./fraction { Fraction }
 import ./old_module { BearingOrders, OldModule, Order }
-import ./rates { Rate, rate_of_multiple, rate_of_product, turns }
+import ./rates { Rate, rate_of_difference, rate_of_multiple, rate_of_product, turns }
 import ./speeds { Speeds }
 import ./train { Bearing, Gear, Mesh, Shaft, ShaftId, Train, housing, mate_count }
 
@@ -44,6 +44,7 @@ pub fn exact(train: Train, speeds: Speeds, input_hertz: Fraction) -> List<Signal
           bearing.name,
           orders,
           expected.rate(bearing.shaft, bearing.support),
+          has_orbiting_race(train.shafts, bearing),
         )
     }
   }
@@ -60,6 +61,7 @@ pub fn exact(train: Train, speeds: Speeds, input_hertz: Fraction) -> List<Signal
               bearing.name,
               orders,
               expected.rate(bearing.shaft, bearing.support),
+              has_orbiting_race(train.shafts, bearing),
             )
         }
       }
@@ -93,7 +95,7 @@ fn Running.meshing(self, mesh: Mesh) -> Signal {
 }
 
 fn Running.tooth(self, gear: Gear, mate: Gear, mesh: Mesh) -> Signal {
-  claim @is_tooth(result, gear, mate, mesh.frame)
+  claim @is_tooth(result, gear, mate, mesh)
 
   mates = mate_count(@shafts, gear, mate, mesh.frame) else panic("the file was checked")
   tooth(gear, mate, @hertz(mates, gear.shaft, mesh.frame), @meshing(mesh).hertz)
@@ -135,8 +137,8 @@ pub fn bearing_faults(bearing: Bearing, shafts: [Shaft], race_hertz: Fraction) -
 fn faults(name: Str, orders: BearingOrders, race_hertz: Fraction, orbits: Bool) -> List<Signal> {
   claim every race: Rate {
     if race.equals(race_hertz) {
-      has_every_fault(result, name, orders, race)
-        and every signal in result { is_any_fault(signal, name, orders, race) }
+      has_every_fault(result, name, orders, race, orbits)
+        and every signal in result { is_any_fault(signal, name, orders, race, orbits) }
     }
   }
 
@@ -148,7 +150,18 @@ fn faults(name: Str, orders: BearingOrders, race_hertz: Fraction, orbits: Bool) 
   outer = fault(name, "outer race (BPFO)", orders.outer_race, race_hertz)
   inner = fault(name, "inner race (BPFI)", orders.inner_race, race_hertz)
   if orbits {
-    [cage, roller.spaced_by(race_hertz.sub(cage.hertz)), outer.spaced_by(race_hertz), inner]
+    spacing = race_hertz.sub(cage.hertz)
+    prove every race: Rate {
+      if race.equals(race_hertz) {
+        spacings_of(orders, race, orbits).roller is some(rate) and rate.equals(spacing)
+      }
+    } by {
+      if Fraction.of_float(orders.cage) is some(factor) {
+        rate_of_difference(race, race.scaled(factor), race_hertz, cage.hertz, spacing)
+      }
+    }
+
+    [cage, roller.spaced_by(spacing), outer.spaced_by(race_hertz), inner]
   } else {
     [cage, roller.spaced_by(cage.hertz), outer, inner.spaced_by(race_hertz)]
   }
@@ -161,7 +174,7 @@ fn Signal.spaced_by(self, take spacing: Fraction) -> Signal {
 
 fn fault(name: Str, cause: Str, order: Order, race_hertz: Fraction) -> Signal {
   claim every race: Rate {
-    if race.equals(race_hertz) { is_fault(result, name, cause, order, race) }
+    if race.equals(race_hertz) { is_fault(result, name, cause, order, race, none) }
   } by {
     if Fraction.of_float(order) is some(factor) {
       rate_of_product(race, race_hertz, factor, result.hertz)

@@ -1,5 +1,7 @@
 // A gear train: its shafts, the gears on them, and which gears are in contact.
-import ./axes { are_in_order, carrier_of, contacts_of_each, gear_count, holds_axes }
+import ./axes {
+  are_in_order, carrier_of, contacts_of_each, gear_count, has_orbiting_race, holds_axes,
+}
 import ./old_module { Count, Geometry, Teeth }
 
 // A position in a Train's shafts.
@@ -47,6 +49,8 @@ pub fn Mesh.joins(self, a: Gear, b: Gear) -> Bool {
 
 // Whether either race is on a shaft that orbits.
 pub fn Bearing.orbits(self, shafts: [Shaft]) -> Bool {
+  claim result == has_orbiting_race(shafts, self)
+
   shafts[@shaft].carrier != housing or shafts[@support].carrier != housing
 }
 
