@@ -48,6 +48,20 @@ pub fn Label.of(peak: Fraction, exact: [Signal], rounded: [Signal]?, criteria: C
   Label { by_exact, by_old, is_changed }
 }
 
+// Asking for more sidebands never drops a part from a method's answer.
+pub proof fn more_sidebands_drop_no_part(
+  peak: Fraction,
+  signals: [Signal],
+  fewer: Criteria,
+  more: Criteria,
+  part: Part,
+) {
+  require more == Criteria { ..fewer, sidebands: more.sidebands }, fewer.sidebands <= more.sidebands
+  claim if Finding.of(peak, signals, fewer).blames(part) {
+    Finding.of(peak, signals, more).blames(part)
+  }
+}
+
 pub fn Label.is_ambiguous(self) -> Bool {
   claim result == (@by_exact.is_ambiguous or (@by_old is some(by_old) and by_old.is_ambiguous))
 

@@ -1,4 +1,6 @@
 // Decides which signals fit a peak. No number is rounded on the way.
+part proofs/matching
+
 import big { Integer }
 import ./fraction { Fraction }
 import ./rates { Rate }
@@ -140,6 +142,16 @@ data Candidate { harmonic: Harmonic, offset: Int, gap: Integer }
 
 // The nearest sideband, if that fits.
 fn fitting_sideband(sidebands: Sidebands, peak: Fraction, criteria: Criteria) -> Candidate? {
+  claim if result is some(nearest) {
+    sideband_fits(sidebands, nearest.harmonic, nearest.offset, peak, criteria)
+  } else {
+    every harmonic: Int {
+      every offset: Int {
+        not sideband_fits(sidebands, harmonic, offset, peak, criteria)
+      }
+    }
+  }
+
   Sidebands { centre, spacing, .. } = sidebands
   if criteria.sidebands == 0 or not centre.is_positive() or spacing.is_zero() { return none }
 
@@ -148,6 +160,21 @@ fn fitting_sideband(sidebands: Sidebands, peak: Fraction, criteria: Criteria) ->
   step = centre.numerator.mul(spacing.denominator).mul(peak.denominator)
   space = spacing.numerator.mul(centre.denominator).mul(peak.denominator)
   target = peak.numerator.mul(below)
+  prove every harmonic: Int {
+    every offset: Int {
+      sideband_fits(sidebands, harmonic, offset, peak, criteria)
+        == (is_tried(step, space, harmonic, offset, criteria)
+          and criteria.tolerance.covers(
+            gap_at(step, space, target, harmonic, offset),
+            target.value(),
+            peak.denominator.value(),
+            below.value(),
+          ))
+    }
+  } by {
+    scaled_sideband(sidebands, harmonic, offset, peak, criteria, step, space, target, below)
+  }
+
   nearest = try nearest_sideband(step, space, target, criteria)
   if criteria.tolerance.allows(nearest.gap, target, peak.denominator, below) {
     nearest
@@ -164,6 +191,8 @@ inline fn Tolerance.allows(
   peak_below: Integer,
   below: Integer,
 ) -> Bool {
+  claim result == @covers(gap.value(), peak.value(), peak_below.value(), below.value())
+
   (scaled_gap, allowed) = match @unit {
     :percent => (gap.mul(@amount.denominator).mul_int(100), @amount.numerator.mul(peak))
     :hertz => (gap.mul(@amount.denominator), @amount.numerator.mul(peak_below).mul(below))
@@ -182,8 +211,35 @@ fn nearest_sideband(
 ) -> Candidate? {
   proved require step.value() > 0
 
+  claim if result is some(nearest) {
+    is_tried(step, space, nearest.harmonic, nearest.offset, criteria)
+      and nearest.gap.value() == gap_at(step, space, target, nearest.harmonic, nearest.offset)
+  }
+
+  claim every harmonic: Int {
+    every offset: Int {
+      if is_tried(step, space, harmonic, offset, criteria) {
+        result is some(nearest)
+          and nearest.gap.value() <= gap_at(step, space, target, harmonic, offset)
+      }
+    }
+  }
+
   var nearest: Candidate? = none
   for offset in -criteria.sidebands..criteria.sidebands + 1 {
+    invariant if nearest is some(best) {
+      is_tried(step, space, best.harmonic, best.offset, criteria)
+        and best.gap.value() == gap_at(step, space, target, best.harmonic, best.offset)
+    }
+
+    invariant every other: Int {
+      every earlier: Int {
+        if earlier < offset and is_tried(step, space, other, earlier, criteria) {
+          nearest is some(best) and best.gap.value() <= gap_at(step, space, target, other, earlier)
+        }
+      }
+    }
+
     if offset == 0 { continue }
     shift = space.mul_int(offset)
     harmonic = nearest_above_zero(step, shift, target, criteria.harmonics) else continue
@@ -206,6 +262,15 @@ fn Candidate.beats(self, other: Candidate) -> Bool {
 // The number of steps from `start`, from 1 to `most`, that ends above 0 and closest to `target`.
 fn nearest_above_zero(step: Integer, start: Integer, target: Integer, most: Harmonic) -> Harmonic? {
   proved require step.value() > 0
+
+  claim if result is some(count) { count <= most and count * step.value() + start.value() > 0 }
+  claim every other in 1..=most {
+    if other * step.value() + start.value() > 0 {
+      result is some(count)
+        and (count * step.value() + start.value() - target.value()).abs()
+          <= (other * step.value() + start.value() - target.value()).abs()
+    }
+  }
 
   if start.add(step).sign() > 0 { return nearest_multiple(step, target.sub(start), most) }
   if start.add(step.mul_int(most)).sign() <= 0 { return none }
