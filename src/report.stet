@@ -5,8 +5,8 @@ import ./gearbox { Gearbox }
 import ./label { Finding, Label }
 import ./matching { Criteria, Harmonic, Match }
 import ./measurements { Peak, Rpm }
-import ./sideband_tally { Tally }
-import ./signals { Part, Signal }
+import ./sideband_tally { Centre, Family, Tally, shows }
+import ./signals { Signal }
 import ./tooth_counts { Stage, doubtful_stages }
 import ./train { housing }
 
@@ -89,6 +89,18 @@ pub fn labels(gearbox: Gearbox, rpm: Rpm, peaks: [Peak], criteria: Criteria) -> 
     })
     and result.starts_with(listed.text)
 
+  // If sidebands were asked for, the table of those that the entries show comes next.
+  claim if criteria.sidebands == 0 {
+    sideband_table never called
+  } else {
+    last entries(_, exact, rounded, _) returned listed
+      and last sideband_table(exact_named, by_exact, old_named, by_old) returned table
+      and exact_named == exact
+      and old_named == rounded
+      and identical((by_exact, by_old), (listed.by_exact, listed.by_old))
+      and result.bytes.starts_with(listed.text.bytes + table.bytes)
+  }
+
   exact_signals = gearbox.exact_signals(rpm)
   old_signals = gearbox.old_signals(rpm)
   Entries { text, changed, ambiguous, unidentified, by_exact, by_old } =
@@ -125,6 +137,25 @@ fn entries(peaks: [Peak], exact: [Signal], rounded: [Signal]?, criteria: Criteri
     == peaks.count(peak => Label.of(peak.hertz, exact, rounded, criteria).is_ambiguous())
   claim result.unidentified
     == peaks.count(peak => Label.of(peak.hertz, exact, rounded, criteria).is_unidentified())
+
+  // A method's tally has just the sidebands that it shows for some peak, wherever that is in the
+  // list.
+  claim every centre: Centre {
+    every offset: Int {
+      result.by_exact.has(centre, offset) == any peak in peaks {
+        shows(Label.of(peak.hertz, exact, rounded, criteria).by_exact.matches, centre, offset)
+      }
+    }
+  }
+
+  claim every centre: Centre {
+    every offset: Int {
+      result.by_old.has(centre, offset) == any peak in peaks {
+        Label.of(peak.hertz, exact, rounded, criteria).by_old is some(by_old)
+          and shows(by_old.matches, centre, offset)
+      }
+    }
+  }
 
   var all = Entries { by_exact: Tally.new(), by_old: Tally.new() }
   for peak in peaks {
@@ -175,14 +206,18 @@ fn verdict(label: Label) -> Text {
   if words.is_empty() { "identified" } else { words.join(", ") }
 }
 
-// Whether the row says that the method blames the part.
-spec fn names(row: [Text], method: [u8], part: Part) -> Bool {
-  row.size == 4 and row[0].bytes == method and row[1] == "{part.kind.name} {part.name}"
+// Whether the row says that the method blames the match's part, and why.
+spec fn names(row: [Text], method: [u8], found: Match) -> Bool {
+  part = found.signal.part
+  row.size == 4
+    and row[0].bytes == method
+    and row[1] == "{part.kind.name} {part.name}"
+    and row[2] == cause(found)
 }
 
 spec fn names_all(rows: [List<Text>], method: [u8], finding: Finding) -> Bool {
   every found in finding.matches {
-    any row in rows { names(row, method, found.signal.part) }
+    any row in rows { names(row, method, found) }
   }
 }
 
@@ -191,7 +226,7 @@ spec fn is_row_of(row: [Text], method: [u8], finding: Finding) -> Bool {
     return row.size == 2 and row[0].bytes == method and row[1] == "nothing fits"
   }
 
-  any found in finding.matches { names(row, method, found.signal.part) }
+  any found in finding.matches { names(row, method, found) }
 }
 
 fn findings(label: Label) -> Text {
@@ -222,6 +257,16 @@ fn finding_rows(method: Str, finding: Finding) -> List<List<Text>> {
 }
 
 fn sideband_table(exact: [Signal], by_exact: Tally, rounded: [Signal]?, by_old: Tally) -> Text {
+  // It has the old method's rows, if that applies, and then the exact method's.
+  claim last unicode.format_table(rows, _) returned listing
+    and result.bytes == "Sidebands on both sides:\n".bytes + listing.bytes + ['\n']
+    and rows
+      == if rounded is some(signals) {
+        family_rows("  old", signals, by_old) + family_rows("  exact", exact, by_exact)
+      } else {
+        family_rows("  exact", exact, by_exact)
+      }
+
   var rows = List<List<Text>>()
   if rounded is some(signals) { rows.append(family_rows("  old", signals, by_old)) }
   rows.append(family_rows("  exact", exact, by_exact))
@@ -229,13 +274,23 @@ fn sideband_table(exact: [Signal], by_exact: Tally, rounded: [Signal]?, by_old: 
 }
 
 fn family_rows(method: Str, signals: [Signal], tally: Tally) -> List<List<Text>> {
+  spec listed = tally.on_both_sides()
+  claim if listed.size == 0 {
+    result is [[name, word]] and name == method and word == "none"
+  } else {
+    result.size == listed.size
+      and every at, family in listed { result[at] == family_row(method, signals, family) }
+  }
+
   families = tally.on_both_sides()
   if families.is_empty() { return [[method, "none"]] }
-  families.map(family => {
-    signal = signals[family.centre.fault]
-    offsets = family.offsets.map(signed).join(" ")
-    [method, "{signal.part}", centre_name(signal, family.centre.harmonic), offsets]
-  })
+  families.map(family => family_row(method, signals, family))
+}
+
+fn family_row(method: Str, signals: [Signal], family: Family) -> List<Text> {
+  signal = signals[family.centre.fault]
+  offsets = family.offsets.map(signed).join(" ")
+  [method, "{signal.part}", centre_name(signal, family.centre.harmonic), offsets]
 }
 
 fn cause(found: Match) -> Text {

@@ -5,14 +5,52 @@ import ./matching { Harmonic, Match }
 // A harmonic of the centre of a fault's sidebands. `fault` is its position in the method's signals.
 pub data Centre { fault: Size, harmonic: Harmonic }
 
-// The offsets that were shown around a centre, once each and rising.
+// The offsets that were shown around a centre.
 pub data Family { centre: Centre, offsets: List<Int> }
 
 pub type Tally { offsets: Map<Centre, Set<Int>> }
 
-pub fn Tally.new() -> Tally { Tally { offsets: Map() } }
+pub spec fn Tally.has(self, centre: Centre, offset: Int) -> Bool {
+  @offsets.get(centre) is some(shown) and shown.has(offset)
+}
+
+spec fn Tally.is_on_both_sides(self, centre: Centre) -> Bool {
+  (any offset: Int { offset < 0 and @has(centre, offset) })
+    and any offset: Int { offset > 0 and @has(centre, offset) }
+}
+
+// Whether the family has just its centre's offsets, once each and rising.
+spec fn Tally.lists(self, family: Family) -> Bool {
+  (every offset: Int { family.offsets.has(offset) == @has(family.centre, offset) })
+    and every at in 1..family.offsets.size { family.offsets[at - 1] < family.offsets[at] }
+}
+
+spec fn Centre.is_before(self, other: Centre) -> Bool {
+  @fault < other.fault or (@fault == other.fault and @harmonic < other.harmonic)
+}
+
+// Whether an entry that has these matches shows the sideband.
+pub spec fn shows(matches: [Match], centre: Centre, offset: Int) -> Bool {
+  offset != 0 and any found in matches {
+    found.position == centre.fault and found.harmonic == centre.harmonic and found.offset == offset
+  }
+}
+
+pub fn Tally.new() -> Tally {
+  claim every centre: Centre {
+    every offset: Int { not result.has(centre, offset) }
+  }
+
+  Tally { offsets: Map() }
+}
 
 pub fn Tally.add(edit self, matches: [Match]) {
+  claim every centre: Centre {
+    every offset: Int {
+      @has(centre, offset) == ((old self).has(centre, offset) or shows(matches, centre, offset))
+    }
+  }
+
   for found in matches {
     if found.offset == 0 { continue }
     centre = Centre { fault: found.position, harmonic: found.harmonic }
@@ -20,15 +58,50 @@ pub fn Tally.add(edit self, matches: [Match]) {
   }
 }
 
-// They're in the order of their faults, and then of their harmonics.
 pub fn Tally.on_both_sides(self) -> List<Family> {
-  var families = List<Family>()
-  for centre, shown in @offsets {
-    if shown.any(offset => offset < 0) and shown.any(offset => offset > 0) {
-      families.push(Family { centre, offsets: shown.keys().sorted() })
-    }
+  // A centre is listed exactly when it has a sideband on each side, and then with all of them.
+  claim every centre: Centre {
+    (any family in result { family.centre == centre }) == @is_on_both_sides(centre)
   }
 
-  families.sort_by(family => (family.centre.fault, family.centre.harmonic))
+  claim every family in result { @lists(family) }
+
+  // None is repeated, and their order doesn't depend on when they were added.
+  claim every at in 1..result.size { result[at - 1].centre.is_before(result[at].centre) }
+
+  centres = @offsets.keys().sorted_by(centre => (centre.fault, centre.harmonic))
+  prove every centre: Centre { centres.has(centre) == @offsets.has(centre) }
+  prove every j in 0..centres.size {
+    every i in 0..j { centres[i].is_before(centres[j]) }
+  }
+
+  var families = List<Family>()
+  for at, centre in centres {
+    invariant every family in families { centres[..at].has(family.centre) }
+    invariant every family in families { @is_on_both_sides(family.centre) and @lists(family) }
+    invariant every done in centres[..at] {
+      if @is_on_both_sides(done) {
+        any family in families { family.centre == done }
+      }
+    }
+
+    invariant every i in 1..families.size { families[i - 1].centre.is_before(families[i].centre) }
+
+    if @family(centre) is some(family) { families.push(family) }
+  }
+
   families
+}
+
+fn Tally.family(self, centre: Centre) -> Family? {
+  claim (result is not none) == @is_on_both_sides(centre)
+  claim if result is some(family) { family.centre == centre and @lists(family) }
+
+  offsets = (try @offsets.get(centre)).keys().sorted()
+  prove every offset: Int { offsets.has(offset) == @has(centre, offset) }
+  if offsets.any(offset => offset < 0) and offsets.any(offset => offset > 0) {
+    Family { centre, offsets }
+  } else {
+    none
+  }
 }
