@@ -227,11 +227,6 @@ fn nearest_sideband(
 
   var nearest: Candidate? = none
   for offset in -criteria.sidebands..criteria.sidebands + 1 {
-    invariant if nearest is some(best) {
-      is_tried(step, space, best.harmonic, best.offset, criteria)
-        and best.gap.value() == gap_at(step, space, target, best.harmonic, best.offset)
-    }
-
     invariant every other: Int {
       every earlier: Int {
         if earlier < offset and is_tried(step, space, other, earlier, criteria) {

@@ -72,8 +72,6 @@ pub proof fn rate_of_difference(a: Rate, b: Rate, x: Fraction, y: Fraction, diff
   claim a.plus(b.times(-1)).equals(difference)
 
   (left, right, below) = (a.above * b.below, b.above * a.below, a.below * b.below)
-  prove x.is_quotient(left, below)
-  prove y.is_quotient(right, below)
   quotient_of_difference(x, y, difference, left, right, below)
 }
 
@@ -89,9 +87,6 @@ proof fn quotient_of_difference(
   claim difference.is_quotient(x - y, below)
 
   (a_below, b_below) = (a.denominator.value(), b.denominator.value())
-  cross = a.numerator.value() * b_below - b.numerator.value() * a_below
-  prove cross * below == (x - y) * (a_below * b_below)
-  prove a_below * b_below > 0
   prove difference.numerator.value() * below * (a_below * b_below)
     == (x - y) * difference.denominator.value() * (a_below * b_below)
 }

@@ -70,7 +70,6 @@ pub fn Tally.on_both_sides(self) -> List<Family> {
   claim every at in 1..result.size { result[at - 1].centre.is_before(result[at].centre) }
 
   centres = @offsets.keys().sorted_by(centre => (centre.fault, centre.harmonic))
-  prove every centre: Centre { centres.has(centre) == @offsets.has(centre) }
   prove every j in 0..centres.size {
     every i in 0..j { centres[i].is_before(centres[j]) }
   }
@@ -84,8 +83,6 @@ pub fn Tally.on_both_sides(self) -> List<Family> {
         any family in families { family.centre == done }
       }
     }
-
-    invariant every i in 1..families.size { families[i - 1].centre.is_before(families[i].centre) }
 
     if @family(centre) is some(family) { families.push(family) }
   }
