@@ -82,7 +82,21 @@ pub fn exact(train: Train, speeds: Speeds, input_hertz: Fraction) -> List<Signal
 
   for bearing in train.bearings {
     race_hertz = speeds.hertz(bearing.shaft, bearing.support, input_hertz)
-    found.append(bearing_faults(bearing, train.shafts, race_hertz))
+    own = bearing_faults(bearing, train.shafts, race_hertz)
+
+    // Stating this keeps the proof's search short.
+    prove any OldModule.bearing(geometry) returned orders {
+      identical(geometry, bearing.geometry)
+        and has_every_fault(
+          own,
+          bearing.name,
+          orders,
+          expected.rate(bearing.shaft, bearing.support),
+          has_orbiting_race(train.shafts, bearing),
+        )
+    }
+
+    found.append(own)
   }
 
   found
