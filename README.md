@@ -18,9 +18,43 @@ The last prints five peaks. At this one, the old module would have blamed the wr
 - `--rpm` is the speed of the input shaft.
 - `--tolerance` is a percentage of the peak, such as `0.25%`, or a width on each side, such as `0.1Hz`.
 - `--harmonics N` also tries each frequency's multiples, up to N times it.
+- `--sidebands N` also tries up to N sidebands on each side of a centre, as below. N is from 0, the default, to 20.
 - The peaks file has one frequency in Hz on each line. `-` reads it from standard input.
 
 It exits with 0 after any report, with 1 if the train or a peak is refused, with 2 for a wrong option or a file that can't be read, with 3 if a report couldn't be written, and with 141 if its reader closed the pipe.
+
+### Sidebands
+A worn gear puts peaks on each side of its meshing frequency, and their spacing tells which gear it is.
+
+    printf '513.39\n562.29\n' | out/gearfreq label examples/turbine.train - --rpm 18 --tolerance 0.1% --sidebands 1
+
+That prints:
+
+    513.39 Hz: changed
+      old    nothing fits
+      exact  gear high-pinion  meshing with middle-gear, sideband -1  513.3913 Hz
+
+    562.29 Hz: changed
+      old    nothing fits
+      exact  gear high-pinion  meshing with middle-gear, sideband +1  562.2857 Hz
+
+    Sidebands on both sides:
+      old    none
+      exact  gear high-pinion  meshing with middle-gear  -1 +1
+
+    2 peaks: 2 changed, 0 ambiguous, 0 unidentified
+
+A sideband is at h x centre + k x spacing, for h from 1 to `--harmonics`, and k from -N to N, except 0. It blames the gear or the bearing, never the mesh, and an entry shows each fault's nearest.
+
+| Fault | Centre | Spacing |
+|-|-|-|
+| A gear's tooth, in each of its meshes | That mesh's meshing frequency | The tooth fault's frequency |
+| A bearing's inner race | Its own frequency | The speed between the races |
+| A bearing's roller | Its own frequency | The cage's frequency |
+
+A bearing's inner race is assumed to be the one that turns, unless either race is on an orbiting shaft. Then it's assumed to be the outer race, which has sidebands in place of the inner, and the roller's spacing is the speed between the races less the cage's frequency.
+
+**More sidebands bring more chance fits, so they need a tight tolerance.** One sideband alone can fit by chance. So the table after the entries lists each fault and h for which they show both a negative k and a positive k.
 
 ## Declaring a train
 Write one statement on each line, and declare a name before you use it. `#` begins a comment, in the peaks file too. examples/ has two whole trains.
@@ -46,19 +80,20 @@ These hold for every input, whenever the program gives an answer.
 - **No gear slips.** The ratios are exact fractions that satisfy every mesh's equation, with the input turning and the housing still.
 - **Each mesh's equation is relative to the right shaft:** the only one that carries both gears, or carries one around the other. Whether the gears would physically fit isn't checked, apart from the warning above.
 - **A train is called locked exactly when its input can't turn.** Once its file has been parsed, it's otherwise refused exactly when some shaft can turn with the input held, and just those shafts are named.
-- **The exact method gives each part all of its frequencies, and no others.** A shaft has its rotation. A mesh has its meshing frequency, which is the same from either gear, and each of its gears has a tooth fault that counts the copies that it strikes. A bearing has the four that C gives for its sizes, times the speed between its races.
-- **The old method has every bearing whose races are on its five shafts or the housing,** with the same four formulas. If the old module's speeds for those shafts are the exact ones, the bearing has the exact method's frequencies. One that holds a shaft in its carrier is always at the old method's speed for that shaft. For the others, the speed between the races when a ratio is rounded is only tested.
-- **Each report is given the files and options just as they were parsed,** and is printed whole. So nothing caps or changes `label`'s harmonics, tolerance or list of peaks.
+- **The exact method gives each part all of its frequencies, and no others.** A shaft has its rotation. A mesh has its meshing frequency, which is the same from either gear, and each of its gears has a tooth fault that counts the copies that it strikes. A bearing has the four that C gives for its sizes, times the speed between its races. Just the faults above have sidebands, with those centres and spacings.
+- **The old method has every bearing whose races are on its five shafts or the housing,** with the same four formulas and the same rules for sidebands. If the old module's speeds for those shafts are the exact ones, the bearing has the exact method's frequencies, centres and spacings. One that holds a shaft in its carrier is always at the old method's speed for that shaft. For the others, the speed between the races when a ratio is rounded is only tested.
+- **Each report is given the files and options just as they were parsed,** and is printed whole. So nothing caps or changes `label`'s harmonics, sidebands, tolerance or list of peaks.
 - **`label` uses the train and the speed that it's given,** for both methods, and skips the old one only if there's no layout. `--rpm` is divided by exactly 60.
-- **Every part that fits is named,** at any harmonic up to `--harmonics`, and no other, given each method's frequencies. The comparison with the tolerance doesn't round. Each peak gets one entry, in order, whose table has a row for each of those parts beside its method. The proof stops where the rows are handed to the library that lines them up.
+- **Every part that fits is named,** at any harmonic up to `--harmonics` and any sideband up to `--sidebands`, and no other, given each method's frequencies, centres and spacings. Asking for more sidebands never drops a part. The comparison with the tolerance doesn't round. Each peak gets one entry, in order, whose table has a row for each of those parts beside its method. The proof stops where the rows are handed to the library that lines them up.
+- **The table of sidebands lists exactly those that the entries show on both sides of a centre,** whatever order the peaks are in. Each fault and h has one row, in order, with each of its k once, rising. The table follows the entries just when `--sidebands` is above 0. Turning a row into words is only tested.
 - **A peak is changed exactly when the methods blame different parts,** it's ambiguous by a method exactly when that blames more than one, and it's unidentified exactly when neither blames any. Its verdict has each of those words just when it applies, and the totals count them.
 - **The warnings are for exactly the rings and suns that are more than 4 teeth out.** They're printed after the whole report. Once the files have been accepted, the exit code is 0 unless printing fails.
 
 ## What's only tested or checked
 test/model.py compares every cell of the three reports with a separate model's, on 500 generated trains. They include planets that carry planets, locked and undetermined trains, planets with several rings and suns, and old layouts with extra parts and internal gears.
-- Tested: reading the files and options, which includes that every line is read and that no two parts of a kind share a name; that `--harmonics` takes any 64-bit count; and checking the `old-layout` line.
-- Tested: the C module, including how it rounds a tie; turning its floats into fractions, which recovers a bearing's exact values where they're simple fractions (NOTES.md has the limit); and the old method's frequencies for shafts, meshes and gears, and that it has no others.
-- Tested: that fractions are in lowest terms; the `ratios` and `frequencies` reports; the wording of refusals; the warnings' text and order, and that none is repeated; and in `label`, the causes, the printed frequencies and the line of totals.
+- Tested: reading the files and options, which includes that every line is read and that no two parts of a kind share a name; that `--harmonics` takes any 64-bit count, and `--sidebands` just 0 to 20; and checking the `old-layout` line.
+- Tested: the C module, including how it rounds a tie; turning its floats into fractions, which recovers a bearing's exact values where they're simple fractions (NOTES.md has the limit); and the old method's frequencies for shafts, meshes and gears, its gears' sidebands, and that it has no others.
+- Tested: that fractions are in lowest terms; the `ratios` and `frequencies` reports; the wording of refusals; the warnings' text and order, and that none is repeated; and in `label`, which of a fault's fitting sidebands is shown, the order of an entry's rows, the causes, the printed frequencies and the line of totals.
 - Tested: that when rounding changes no ratio, both methods give the same frequencies wherever the old method has one. That needs C's answers to be simple enough to recover from a float, as they are for any real tooth counts. The old method has none for a part outside its layout, or for a bearing with a race on a shaft outside it, so a peak that fits one is changed.
-- Tested: that the program gives an answer and doesn't crash, on damaged trains, 1,000 shafts, 40,000 warnings and 100,000 peaks. Memory grows with the square of the number of shafts, and is about 500 MB for 4,000.
+- Tested: that the program gives an answer and doesn't crash, on damaged trains, 1,000 shafts, 40,000 warnings, 100,000 peaks, and 10,000 peaks with the most harmonics and sidebands. Memory grows with the square of the number of shafts, and is about 500 MB for 4,000.
 - Checked on every call: that reducing a fraction leaves no remainder, and that C's answers are finite and not negative. The C code runs in a sandbox.
