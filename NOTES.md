@@ -1,5 +1,8 @@
 # Notes
 
+## Open question
+- What should `--at` do with a shaft that turns, but stands still by the old method's rounded ratios? That happens after a stage whose ratio rounds to 0.0, and to planets if ring / planet rounds to 1.0. The old method covers the shaft and can't give it my speed, so any report would break rule 9. For now it exits with 2, and says that the exact method can be used alone by leaving out the `old-layout` line.
+
 ## Rules that must always hold
 1. The speed ratios that I'm given are exact fractions, and no gear contact that I declared slips at those speeds.
 2. I'm never given speeds for a train that's locked, or that has a shaft whose speed the input doesn't decide.
@@ -9,10 +12,15 @@
 6. Both methods use the old module's bearing formulas, so only the speed ratios can make them disagree about a bearing whose races are on the old layout's shafts or the housing, sidebands included.
 7. I'm warned of exactly the planetary tooth counts that are more than 4 out, and a warning never changes a speed, a label or the exit code.
 8. The table of sidebands lists exactly those that the entries show on both sides of a centre, whatever order my peaks are in.
+9. In every report, each method that covers the shaft that I name with `--at` has it turning in the housing at exactly the speed that I gave.
+10. With `--at`, the exact method's frequencies are just those that I'd get by giving the input's exact speed.
+11. Naming the input with `--at` changes nothing.
 
 ## Other rules
 - All axes are parallel, so there are no bevel or worm gears.
 - A train is locked if its input shaft can't turn. Another shaft that the gears hold still is accepted, with a ratio of 0, even if nothing connects it to the input. `label` doesn't mention it.
+- `--at` exits with 2 and prints no report if its shaft doesn't turn in the housing, since no speed of the input could give it mine. That includes `housing` itself, and a planet that orbits without turning.
+- A train that's refused exits with 1, whatever `--at` names.
 - A train that can't be built is solved as declared, even if a gear both meshes with a carrier's rim and is its sun.
 - Each gear on an orbiting shaft is checked against each pair of a ring (internal) and a sun (external) that mesh with that same gear and share its carrier's axis. A pair gets a warning if the ring's teeth differ from sun + 2 x planet by more than 4, either way.
 - The warnings follow any of the three reports on standard output, after one empty line. They're in the order of the ring's mesh line, and then the sun's.
@@ -23,7 +31,7 @@
 - A gear that meshes with a planet, and isn't on the same carrier, is taken to share that carrier's axis. So there's one of it in that mesh, even if its shaft has copies.
 - A mesh is refused if both gears are on one shaft or both are internal, if an internal gear has no more teeth than its mate, if the gears orbit on unrelated carriers, or if neither one's copies are a multiple of the other's. No mesh is refused for any other misfit.
 - The old module knows one planetary stage with a fixed ring, followed by two parallel stages. It rounds each ratio to one decimal place, and a tie goes up, so 85/20 is 4.3. Any other train is labeled by the exact method alone.
-- The old layout needs the rotor as its input, so `--rpm` can be the generator's speed only without it. Of its shafts, only the planets can have copies.
+- The old layout needs the rotor as its input, so the generator's speed needs `--at`. Of its shafts, only the planets can have copies.
 - An `old-layout` line whose gears don't have that layout is refused. The old method has no frequency for a part outside the layout, or for a bearing with a race on a shaft outside it, so a peak that fits one is changed.
 - By the old method, each of the layout's five shafts turns on its carrier at the rounded speed, in the direction that the exact method gives it. So a planet's speed in the housing combines the rotor's with its own. A bearing goes by the speed between its races, and if they turn opposite ways, their speeds add.
 - Where an exact frequency is 0, `frequencies` prints the old one and leaves "old error" empty.
