@@ -16,6 +16,9 @@ import ./train { Gear, Mesh, ShaftId, Train, housing }
 // How far each shaft turns in the same time.
 pub type Speeds { turns: List<Integer>, pub readonly input: ShaftId }
 
+// How many times a second a shaft was seen to turn in the housing, in either direction.
+pub data Reading { shaft: ShaftId, hertz: Fraction }
+
 pub type Unsolvable =
   | locked(Mesh)                 // The input can't turn once this mesh is added.
   | undetermined(List<ShaftId>)  // These shafts can turn while the input is held still.
@@ -41,6 +44,11 @@ pub fn Speeds.hertz(self, shaft: ShaftId, frame: ShaftId, input_hertz: Fraction)
   ratio = @ratio(shaft, frame).abs()
   prove rates.turns(self, shaft, frame).equals(ratio)
   ratio.mul(input_hertz)
+}
+
+// Works back to how many times a second the input turns, from a shaft that isn't standing still.
+pub fn Speeds.input_hertz(self, reading: Reading) -> Fraction {
+  reading.hertz.div(@ratio(reading.shaft).abs())
 }
 
 pub fn solve(train: Train) -> Speeds {

@@ -106,6 +106,12 @@ test "a ratio can be too large for any machine integer" {
   expect outcome(text).ends_with(" 1{"0".repeat(80)}")
 }
 
+test "the input's speed is worked back from a shaft's in the housing, whichever way that turns" {
+  speeds = solve(train_file.parse(planetary("housing", "input carrier")))
+  (shaft, expected) = each((1, "25"), (2, "65/4"), (3, "35/8"))
+  expect "{speeds.input_hertz(Reading { shaft, hertz: Fraction.whole(25) })}" == expected
+}
+
 // A model for trains of three moving shafts, which uses determinants in place of elimination. Shaft
 // 1 is the input.
 type Place = Int where 0 <= it <= 3
