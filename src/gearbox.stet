@@ -5,7 +5,7 @@ import ./measurements { Rpm }
 import ./motion { is_locked, is_undetermined }
 import ./old_method
 import ./signals { Signal }
-import ./speeds { Speeds, Unsolvable }
+import ./speeds { Reading, Speeds, Unsolvable }
 import ./train { Train }
 import ./train_file
 
@@ -32,23 +32,28 @@ pub fn Gearbox.read(text: Str) -> Gearbox {
   Gearbox { train, speeds }
 }
 
-pub fn Gearbox.exact_signals(self, rpm: Rpm) -> List<Signal> {
-  claim last signals.exact(declared, solved, hertz) returned found
-    and identical((declared, solved, hertz, found), (@train, @speeds, rpm.hertz, result))
+pub fn Gearbox.reading(self, rpm: Rpm) -> Reading {
+  Reading { shaft: @train.input, hertz: rpm.hertz }
+}
 
-  signals.exact(@train, @speeds, rpm.hertz)
+pub fn Gearbox.exact_signals(self, reading: Reading) -> List<Signal> {
+  claim last signals.exact(declared, solved, hertz) returned found
+    and identical((declared, solved, found), (@train, @speeds, result))
+    and identical(hertz, @speeds.input_hertz(reading))
+
+  signals.exact(@train, @speeds, @speeds.input_hertz(reading))
 }
 
 // Returns none if the train doesn't have the old module's layout.
-pub fn Gearbox.old_signals(self, rpm: Rpm) -> List<Signal>? {
-  claim (result is none) == (@train.old_layout is none)
-  claim if result is some(given) {
-    last old_method.rounded(declared, solved, layout, hertz) returned found
-      and identical((declared, solved, hertz, found), (@train, @speeds, rpm.hertz, given))
+pub fn Gearbox.old_signals(self, reading: Reading) -> List<Signal>? {
+  claim if succeeds { (result is none) == (@train.old_layout is none) }
+  claim if succeeds and result is some(given) {
+    last old_method.rounded(declared, solved, layout, taken) returned found
+      and identical((declared, solved, taken, found), (@train, @speeds, reading, given))
       and @train.old_layout == layout
   }
 
-  old_method.rounded(@train, @speeds, try @train.old_layout, rpm.hertz)
+  old_method.rounded(@train, @speeds, try @train.old_layout, reading)
 }
 
 fn explain(train: Train, problem: Unsolvable) -> Text {

@@ -3,6 +3,7 @@ import cli
 import io
 import system
 import ./gearbox { Gearbox }
+import ./lines { Refusal }
 import ./matching { Criteria, Harmonic, Reach }
 import ./measurements { Peak, Rpm, WrittenTolerance }
 import ./report
@@ -44,6 +45,7 @@ data Failure { exit_code: u8, message: Text }
 
 const refused: u8 = 1
 const unreadable: u8 = 2
+const wrong_option: u8 = 2
 const output_lost: u8 = 3
 
 fn read_gearbox(file: cli.File) -> Gearbox {
@@ -97,13 +99,16 @@ fn run(command: Command) {
         :ratios(train) => last report.ratios(source) returned listing
           and identical((train_file, source), (train, gearbox))
           and io.printed() == listing.bytes + warnings.bytes
-        :frequencies(train, running) => last report.frequencies(source, rpm) returned listing
-          and identical((train_file, source, rpm), (train, gearbox, running.rpm))
+        :frequencies(train, running) => last report.frequencies(source, reading) returned listing
+          and identical(
+            (train_file, source, reading),
+            (train, gearbox, gearbox.reading(running.rpm)),
+          )
           and io.printed() == listing.bytes + warnings.bytes
         :label(train, peaks, labeling) => last read_peaks(peaks_file) returned measured
-          and last report.labels(source, rpm, labeled, criteria) returned listing
+          and last report.labels(source, reading, labeled, criteria) returned listing
           and identical((train_file, peaks_file), (train, peaks))
-          and identical((source, rpm), (gearbox, labeling.rpm))
+          and identical((source, reading), (gearbox, gearbox.reading(labeling.rpm)))
           and labeled == measured
           and criteria.tolerance == labeling.tolerance.value
           and criteria.harmonics == labeling.harmonics
@@ -112,15 +117,18 @@ fn run(command: Command) {
       }
   }
 
-  // Only reading or printing can fail, so a warning never changes the exit code.
+  // Only the files, the speed or printing can fail, so a warning never changes the exit code.
   claim if fails {
-    read_gearbox failed _ or read_peaks failed _ or io.with_stdout failed _
+    read_gearbox failed _
+      or read_peaks failed _
+      or Gearbox.old_signals failed _
+      or io.with_stdout failed _
   }
 
   gearbox = read_gearbox(command.train())
   listing = match command {
     :ratios(_) => report.ratios(gearbox)
-    :frequencies(_, running) => report.frequencies(gearbox, running.rpm)
+    :frequencies(_, running) => report.frequencies(gearbox, gearbox.reading(running.rpm))
     :label(_, peaks, labeling) => {
       criteria = Criteria {
         tolerance: labeling.tolerance.value,
@@ -128,8 +136,10 @@ fn run(command: Command) {
         sidebands: labeling.sidebands,
       }
 
-      report.labels(gearbox, labeling.rpm, read_peaks(peaks), criteria)
+      report.labels(gearbox, gearbox.reading(labeling.rpm), read_peaks(peaks), criteria)
     }
+  } catch Refusal(e) {
+    fail Failure { exit_code: wrong_option, message: e.message }
   }
 
   output = listing + report.warnings(gearbox)

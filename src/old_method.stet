@@ -3,10 +3,11 @@ part proofs/old_method
 
 import ./axes { are_in_order, carrier_of, has_orbiting_race }
 import ./fraction { Fraction }
+import ./lines { refuse }
 import ./old_module { GearboxOrders, OldModule, Order }
 import ./rates { Rate }
 import ./signals { Signal, bearing_faults, has_every_fault, meshing, rotation, scaled, tooth }
-import ./speeds { Speeds }
+import ./speeds { Reading, Speeds }
 import ./train { Bearing, OldLayout, Shaft, ShaftId, Train, housing }
 
 spec fn main_shafts(train: Train, layout: OldLayout) -> [ShaftId] {
@@ -42,67 +43,72 @@ spec fn are_exact(spins: [(ShaftId, Order)], shafts: [Shaft], speeds: Speeds) ->
 }
 
 // Parts outside the layout, such as a pump that's driven from one of its shafts, have no signals.
-// Only the shafts' directions are taken from `speeds`, since the old module gives none.
-pub fn rounded(
-  train: Train,
-  speeds: Speeds,
-  layout: OldLayout,
-  input_hertz: Fraction,
-) -> List<Signal> {
+// `speeds` only gives what the old module can't: the shafts' directions, and the input's speed if
+// the reading is from outside the layout.
+pub fn rounded(train: Train, speeds: Speeds, layout: OldLayout, reading: Reading) -> List<Signal> {
   proved require are_in_order(train.shafts)
 
   // Every bearing within the layout has the four formulas, at the speed between its races.
-  claim last Ratios.of(_, _, _) returned ratios and every bearing in train.bearings {
-    if is_within(bearing, train, layout) {
-      race = ratios.turns(bearing.shaft, bearing.support).scaled(input_hertz)
-      any OldModule.bearing(geometry) returned orders {
-        identical(geometry, bearing.geometry)
-          and has_every_fault(
-            result,
-            bearing.name,
-            orders,
-            race,
-            has_orbiting_race(train.shafts, bearing),
-          )
-      }
-    }
-  }
-
-  // Only the ratios can make the methods disagree about it. If rounding changes none, it has the
-  // frequencies that `signals.exact` gives it.
-  claim last OldModule.gearbox returned gearbox
-    and if are_exact(spins_of(train, layout, gearbox), train.shafts, speeds) {
-      every bearing in train.bearings {
+  claim if succeeds {
+    last Ratios.of(_, _, _) returned ratios
+      and ratios.input_hertz(speeds, reading) is some(input_hertz)
+      and every bearing in train.bearings {
         if is_within(bearing, train, layout) {
+          race = ratios.turns(bearing.shaft, bearing.support).scaled(input_hertz)
           any OldModule.bearing(geometry) returned orders {
             identical(geometry, bearing.geometry)
               and has_every_fault(
                 result,
                 bearing.name,
                 orders,
-                rates.turns(speeds, bearing.shaft, bearing.support).scaled(input_hertz),
+                race,
                 has_orbiting_race(train.shafts, bearing),
               )
           }
         }
       }
-    }
+  }
+
+  // Only the ratios can make the methods disagree about it. If rounding changes none, it has the
+  // frequencies that `signals.exact` gives it.
+  claim if succeeds {
+    last OldModule.gearbox returned gearbox
+      and last Ratios.input_hertz(_, _, _) returned some(input_hertz)
+      and if are_exact(spins_of(train, layout, gearbox), train.shafts, speeds) {
+        every bearing in train.bearings {
+          if is_within(bearing, train, layout) {
+            any OldModule.bearing(geometry) returned orders {
+              identical(geometry, bearing.geometry)
+                and has_every_fault(
+                  result,
+                  bearing.name,
+                  orders,
+                  rates.turns(speeds, bearing.shaft, bearing.support).scaled(input_hertz),
+                  has_orbiting_race(train.shafts, bearing),
+                )
+            }
+          }
+        }
+      }
+  }
 
   // If it holds a shaft in its carrier, it's at the speed that this method gives that shaft.
-  claim every bearing in train.bearings {
-    every shaft in main_shafts(train, layout) {
-      if holds(bearing, train.shafts, shaft) {
-        any OldModule.bearing(geometry) returned orders {
-          identical(geometry, bearing.geometry) and any turning in result {
-            turning.part.kind is :shaft
-              and turning.part.name == train.shafts[shaft].name
-              and has_every_fault(
-                result,
-                bearing.name,
-                orders,
-                rates.of(turning.hertz),
-                has_orbiting_race(train.shafts, bearing),
-              )
+  claim if succeeds {
+    every bearing in train.bearings {
+      every shaft in main_shafts(train, layout) {
+        if holds(bearing, train.shafts, shaft) {
+          any OldModule.bearing(geometry) returned orders {
+            identical(geometry, bearing.geometry) and any turning in result {
+              turning.part.kind is :shaft
+                and turning.part.name == train.shafts[shaft].name
+                and has_every_fault(
+                  result,
+                  bearing.name,
+                  orders,
+                  rates.of(turning.hertz),
+                  has_orbiting_race(train.shafts, bearing),
+                )
+            }
           }
         }
       }
@@ -112,6 +118,10 @@ pub fn rounded(
   orders = OldModule.gearbox(layout.teeth(), train.shafts[layout.planet.shaft].copies)
   spins = spins_of(train, layout, orders)
   ratios = Ratios.of(spins, train.shafts, speeds)
+  input_hertz = ratios.input_hertz(speeds, reading) else {
+    why = "{train.shafts[reading.shaft].name} doesn't turn by the old method's rounded ratios"
+    refuse("{why}: leave out the old-layout line to use the exact method alone")
+  }
 
   var found = List<Signal>()
   for (id, _) in spins {
@@ -213,6 +223,14 @@ fn directed(order: Order, speeds: Speeds, shaft: ShaftId, carrier: ShaftId) -> F
   spin = turns.times(if exact.is_positive() { 1 } else { -1 })
   proof keeps_direction(exact, turns, spin, speeds, shaft, carrier)
   spin
+}
+
+// Works back to how many times a second the input turns, by the exact ratio if the reading's shaft
+// is outside the layout. It's none if rounding has left that shaft standing still.
+fn Ratios.input_hertz(self, speeds: Speeds, reading: Reading) -> Fraction? {
+  if reading.shaft == speeds.input { return reading.hertz }
+  ratio = @by_shaft.get(reading.shaft) else return speeds.input_hertz(reading)
+  if ratio.is_zero() { none } else { reading.hertz.div(ratio.abs()) }
 }
 
 // How many times a second `shaft` turns, in either direction, as seen from `frame`. It's none if

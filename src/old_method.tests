@@ -6,7 +6,8 @@ fn both_methods(text: Str) -> (List<Signal>, List<Signal>) {
   parsed = train_file.parse(text)
   layout = parsed.old_layout else panic("the test declares one")
   (solved, hertz) = (speeds.solve(parsed), Fraction.whole(1))
-  (rounded(parsed, solved, layout, hertz), signals.exact(parsed, solved, hertz))
+  reading = Reading { shaft: parsed.input, hertz }
+  (rounded(parsed, solved, layout, reading), signals.exact(parsed, solved, hertz))
 }
 
 test "the old method multiplies ratios that have been rounded" {
@@ -115,4 +116,30 @@ test "a bearing that the old method doesn't know takes nothing from those after 
   (old_signals, _) = both_methods("{pump}bearing unknown on {unknown} {sizes}\n{last}")
   expect old_signals.count(signal => signal.part.name == "last") == 4
   expect old_signals == both_methods("{turbine}{last}").0
+}
+
+// The old method's speed for each of its shafts on its carrier, with the named one at 1 Hz.
+fn speeds_from(text: Str, name: Str) -> Text {
+  parsed = train_file.parse(text)
+  layout = parsed.old_layout else panic("the test declares one")
+  shaft = parsed.shafts.find_where(its => its.name == name) else panic("the test declares it")
+  found = rounded(parsed, speeds.solve(parsed), layout, Reading { shaft, hertz: Fraction.whole(1) })
+  found[..5].map(signal => "{signal.hertz}").join(" ")
+}
+
+test "the old method works back by its own rounded ratio in the housing" {
+  expect speeds_from(turbine, "high") == "25/2052 125/4104 5/72 1/4 1"
+  expect speeds_from(turbine, "middle") == "25/513 125/1026 5/18 1 4"
+  expect speeds_from(turbine, "planets") == "2/3 5/3 19/5 342/25 1368/25"
+}
+
+test "from outside its layout, the old method takes the input's exact speed" {
+  // The pump turns 80/7 times as fast as the rotor.
+  pump = "{turbine}shaft pump\ngear pump on pump teeth 41\nmesh pump low-gear\n"
+  expect speeds_from(pump, "pump") == "7/80 7/32 399/800 3591/2000 3591/500"
+}
+
+test "the old method can't work back from a shaft that its rounding has stopped" {
+  expect speeds_from(turbine.replace("high teeth 22", "high teeth 2000"), "high") fails _
+  expect speeds_from(turbine.replace("planets teeth 39", "planets teeth 98"), "planets") fails _
 }

@@ -4,9 +4,10 @@ import ./fraction { Fraction }
 import ./gearbox { Gearbox }
 import ./label { Finding, Label }
 import ./matching { Criteria, Harmonic, Match }
-import ./measurements { Peak, Rpm }
+import ./measurements { Peak }
 import ./sideband_tally { Centre, Family, Tally, shows }
 import ./signals { Signal }
+import ./speeds { Reading }
 import ./tooth_counts { Stage, doubtful_stages }
 import ./train { housing }
 
@@ -51,12 +52,12 @@ pub fn ratios(gearbox: Gearbox) -> Text {
   unicode.format_table(rows, [:left, :left, :right, :right])
 }
 
-pub fn frequencies(gearbox: Gearbox, rpm: Rpm) -> Text {
-  old_signals = gearbox.old_signals(rpm)
+pub fn frequencies(gearbox: Gearbox, reading: Reading) -> Text {
+  old_signals = gearbox.old_signals(reading)
   var rows: List<List<Text>> = [["part", "cause", "exact Hz"]]
   if old_signals is not none { rows[0].append(["old Hz", "old error"]) }
 
-  for signal in gearbox.exact_signals(rpm) {
+  for signal in gearbox.exact_signals(reading) {
     var row: List<Text> = ["{signal.part}", signal.cause, signal.hertz.to_fixed(places)]
     if old_signals is some(known)
         and known.first_where(other => other.part == signal.part and other.cause == signal.cause)
@@ -76,23 +77,25 @@ fn percent_error(estimate: Fraction, exact: Fraction) -> Text {
   "{estimate.sub(exact).div(exact).mul(Fraction.whole(100)).to_fixed(2)}%"
 }
 
-pub fn labels(gearbox: Gearbox, rpm: Rpm, peaks: [Peak], criteria: Criteria) -> Text {
+pub fn labels(gearbox: Gearbox, reading: Reading, peaks: [Peak], criteria: Criteria) -> Text {
   // The report begins with the entries for these peaks, by this gearbox's signals at this speed.
-  claim last entries(given_peaks, exact, rounded, given_criteria) returned listed
-    and given_peaks == peaks
-    and given_criteria == criteria
-    and (any Gearbox.exact_signals(source, speed) returned signals {
-      identical(source, gearbox) and identical(speed, rpm) and signals == exact
-    })
-    and (any Gearbox.old_signals(source, speed) returned signals {
-      identical(source, gearbox) and identical(speed, rpm) and signals == rounded
-    })
-    and result.starts_with(listed.text)
+  claim if succeeds {
+    last entries(given_peaks, exact, rounded, given_criteria) returned listed
+      and given_peaks == peaks
+      and given_criteria == criteria
+      and (any Gearbox.exact_signals(source, speed) returned signals {
+        identical(source, gearbox) and identical(speed, reading) and signals == exact
+      })
+      and (any Gearbox.old_signals(source, speed) returned signals {
+        identical(source, gearbox) and identical(speed, reading) and signals == rounded
+      })
+      and result.starts_with(listed.text)
+  }
 
   // If sidebands were asked for, the table of those that the entries show comes next.
   claim if criteria.sidebands == 0 {
     sideband_table never called
-  } else {
+  } else if succeeds {
     last entries(_, exact, rounded, _) returned listed
       and last sideband_table(exact_named, by_exact, old_named, by_old) returned table
       and exact_named == exact
@@ -101,8 +104,8 @@ pub fn labels(gearbox: Gearbox, rpm: Rpm, peaks: [Peak], criteria: Criteria) -> 
       and result.bytes.starts_with(listed.text.bytes + table.bytes)
   }
 
-  exact_signals = gearbox.exact_signals(rpm)
-  old_signals = gearbox.old_signals(rpm)
+  exact_signals = gearbox.exact_signals(reading)
+  old_signals = gearbox.old_signals(reading)
   Entries { text, changed, ambiguous, unidentified, by_exact, by_old } =
     entries(peaks, exact_signals, old_signals, criteria)
   var output = text
