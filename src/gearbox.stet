@@ -32,8 +32,13 @@ pub fn Gearbox.read(text: Str) -> Gearbox {
   Gearbox { train, speeds }
 }
 
-pub fn Gearbox.reading(self, rpm: Rpm) -> Reading {
-  Reading { shaft: @train.input, hertz: rpm.hertz }
+// Takes the speed to be that of the shaft named `at`, or else the input's.
+pub fn Gearbox.reading(self, rpm: Rpm, at: Text?) -> Reading {
+  name = at else return Reading { shaft: @train.input, hertz: rpm.hertz }
+  shaft = @train.shafts.find_where(its => its.name == name)
+    else refuse("the train has no shaft named {name}")
+  if @speeds.ratio(shaft).is_zero() { refuse("{name} doesn't turn, as seen from the housing") }
+  Reading { shaft, hertz: rpm.hertz }
 }
 
 pub fn Gearbox.exact_signals(self, reading: Reading) -> List<Signal> {

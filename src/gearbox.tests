@@ -1,3 +1,4 @@
+import ./fraction { Fraction }
 import ./report
 
 const turbine: Str = embed "../examples/turbine.train"
@@ -37,6 +38,24 @@ test "a damaged train is refused or reported on, and never panics" (damages: Dam
   gearbox = Gearbox.read(damaged(damages)) catch _ { return }
   rpm = Rpm.read("18") else panic("that's a speed")
   expect report.ratios(gearbox).starts_with("shaft")
-  expect report.frequencies(gearbox, gearbox.reading(rpm)).starts_with("part")
+  expect report.frequencies(gearbox, gearbox.reading(rpm, none)).starts_with("part")
   expect report.warnings(gearbox).lines().all(line => line == "" or line.starts_with("Check"))
+}
+
+test "any shaft of a damaged train is refused or has the given speed" (damages: Damages, at: u16) {
+  gearbox = Gearbox.read(damaged(damages)) catch _ { return }
+  rpm = Rpm.read("1500") else panic("that's a speed")
+  shaft = gearbox.train.shafts[Int(at) % gearbox.train.shafts.size]
+  found = {
+    reading = gearbox.reading(rpm, shaft.name)
+    gearbox.exact_signals(reading) + (gearbox.old_signals(reading) else [])
+  } catch e {
+    expect e.message.starts_with("{shaft.name} doesn't turn")
+    return
+  }
+
+  // An orbiting shaft's signal is its speed on its carrier.
+  if shaft.carrier != train.housing { return }
+  own = found.filter(signal => "{signal.part}" == "shaft {shaft.name}")
+  expect own.size > 0 and own.all(signal => signal.hertz == Fraction.whole(25))
 }

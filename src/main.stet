@@ -15,21 +15,24 @@ type Command =
   | label(train: cli.File, peaks: cli.FileOrDash, Labeling)  // blame each peak by both methods
 
 data Running {
-  rpm: Rpm,  // the speed of the input shaft
+  rpm: Rpm,   // the speed of the input shaft, or of the one that --at names
+  at: Text?,  // the shaft whose speed in the housing was measured
 }
 
 data Labeling {
-  rpm: Rpm,                     // the speed of the input shaft
+  rpm: Rpm,                     // the speed of the input shaft, or of the one that --at names
+  at: Text?,                    // the shaft whose speed in the housing was measured
   tolerance: WrittenTolerance,  // how far off a peak a part may be, as in 0.5% or 0.1Hz
   harmonics: Harmonic = 1,      // also try each frequency's multiples, up to N
   sidebands: Reach = 0,         // also try up to N sidebands on each side of a centre
 }
 
 Command is cli.Cli
-Running is cli.Cli { rpm as "--rpm N" }
+Running is cli.Cli { rpm as "--rpm N", at as "--at SHAFT" }
 
 Labeling is cli.Cli {
   rpm as "--rpm N",
+  at as "--at SHAFT",
   tolerance as "--tolerance T",
   harmonics as "--harmonics N",
   sidebands as "--sidebands N"
@@ -100,15 +103,14 @@ fn run(command: Command) {
           and identical((train_file, source), (train, gearbox))
           and io.printed() == listing.bytes + warnings.bytes
         :frequencies(train, running) => last report.frequencies(source, reading) returned listing
-          and identical(
-            (train_file, source, reading),
-            (train, gearbox, gearbox.reading(running.rpm)),
-          )
+          and gearbox.reading(running.rpm, running.at) returns given
+          and identical((train_file, source, reading), (train, gearbox, given))
           and io.printed() == listing.bytes + warnings.bytes
         :label(train, peaks, labeling) => last read_peaks(peaks_file) returned measured
           and last report.labels(source, reading, labeled, criteria) returned listing
           and identical((train_file, peaks_file), (train, peaks))
-          and identical((source, reading), (gearbox, gearbox.reading(labeling.rpm)))
+          and gearbox.reading(labeling.rpm, labeling.at) returns given
+          and identical((source, reading), (gearbox, given))
           and labeled == measured
           and criteria.tolerance == labeling.tolerance.value
           and criteria.harmonics == labeling.harmonics
@@ -117,10 +119,11 @@ fn run(command: Command) {
       }
   }
 
-  // Only the files, the speed or printing can fail, so a warning never changes the exit code.
+  // Only the files, `--at` or printing can fail, so a warning never changes the exit code.
   claim if fails {
     read_gearbox failed _
       or read_peaks failed _
+      or Gearbox.reading failed _
       or Gearbox.old_signals failed _
       or io.with_stdout failed _
   }
@@ -128,7 +131,8 @@ fn run(command: Command) {
   gearbox = read_gearbox(command.train())
   listing = match command {
     :ratios(_) => report.ratios(gearbox)
-    :frequencies(_, running) => report.frequencies(gearbox, gearbox.reading(running.rpm))
+    :frequencies(_, running) =>
+      report.frequencies(gearbox, gearbox.reading(running.rpm, running.at))
     :label(_, peaks, labeling) => {
       criteria = Criteria {
         tolerance: labeling.tolerance.value,
@@ -136,10 +140,11 @@ fn run(command: Command) {
         sidebands: labeling.sidebands,
       }
 
-      report.labels(gearbox, gearbox.reading(labeling.rpm), read_peaks(peaks), criteria)
+      reading = gearbox.reading(labeling.rpm, labeling.at)
+      report.labels(gearbox, reading, read_peaks(peaks), criteria)
     }
   } catch Refusal(e) {
-    fail Failure { exit_code: wrong_option, message: e.message }
+    fail Failure { exit_code: wrong_option, message: "--at: {e.message}" }
   }
 
   output = listing + report.warnings(gearbox)

@@ -3,7 +3,7 @@ import ./fraction { Fraction }
 import ./lines { refuse }
 import ./matching { Tolerance, Unit }
 
-// The speed of the input shaft.
+// The speed of a shaft.
 pub type Rpm { written: Text, pub readonly hertz: Fraction }
 
 pub Rpm is Shown {
