@@ -43,6 +43,13 @@ assert [row[2] for row in rows if row[0].startswith("s")] == [str(ratio) for rat
 listed = run("frequencies", "chain", "--rpm", "18")
 assert listed.index("") == 2 + 12 * STAGES
 
+# From the far end, the input's speed is worked back through every stage.
+listed = run("frequencies", "chain", "--rpm", "6e300", "--at", f"s{STAGES}")
+rows = [line.split() for line in listed if line.startswith("shaft s")]
+assert rows[-1] == ["shaft", f"s{STAGES}", "rotation", f"{10**299}.0000"]
+for row, ratio in zip(rows, expected, strict=True):
+    assert abs(Fraction(row[3]) - 10**299 * ratio / expected[-1]) <= Fraction(1, 20_000)
+
 # One planet with as many suns as rings, of which every pair is far out.
 declarations = ["shaft arm", "input arm", "shaft p on arm", "gear p on p teeth 30"]
 for i in range(RINGS):

@@ -210,19 +210,26 @@ def nameplate(driver, driven):
     return Fraction(math.floor(tenths + Fraction(1, 2)), 10)
 
 
-def old_signals(train, exact_speeds, input_hertz):
-    """The exact method's formulas at rounded speeds, for the parts of the layout alone."""
+def old_speeds(train, exact_speeds):
+    """The rounded speeds in the housing, of the layout's shafts from the rotor on."""
     ring, planet, sun, low, middle_pinion, middle, high = train.layout
     spins = {"rotor": 1, "planets": nameplate(ring, planet), "low": 1 + nameplate(ring, sun)}
     spins["middle"] = spins["low"] * nameplate(low, middle_pinion)
     spins["high"] = spins["middle"] * nameplate(middle, high)
 
     # Each shaft turns on its carrier in the direction that the exact method gives it.
-    speeds = {HOUSING: 0, "pump": 0}
+    speeds = {HOUSING: 0}
     for shaft, spin in spins.items():
         carrier = train.carriers[shaft]
         is_forward = exact_speeds[shaft] > exact_speeds[carrier]
         speeds[shaft] = speeds[carrier] + (spin if is_forward else -spin)
+    return speeds
+
+
+def old_signals(train, rounded_speeds, input_hertz):
+    """The exact method's formulas at rounded speeds, for the parts of the layout alone."""
+    ring, planet, sun, low, middle_pinion, middle, high = train.layout
+    speeds = rounded_speeds | {"pump": 0}
     signals = exact_signals(train, speeds, input_hertz)
 
     # With rounded speeds, a mesh's two gears disagree, and the old module goes by the driving one.
@@ -237,7 +244,7 @@ def old_signals(train, exact_speeds, input_hertz):
     seen["a bearing that only the exact method knows"] += len(unknown)
 
     # Its shafts and gears go from the rotor on, however they were declared.
-    order = [(f"shaft {shaft}", "rotation") for shaft in spins]
+    order = [(f"shaft {shaft}", "rotation") for shaft in rounded_speeds if shaft != HOUSING]
     for a, b in [(ring, planet), (planet, sun), (low, middle_pinion), (middle, high)]:
         first, second, _ = next(mesh for mesh in train.meshes if {a, b} == set(mesh[:2]))
         order.append((f"mesh {first.name} with {second.name}", "meshing"))
@@ -344,7 +351,7 @@ def check_ratios(train, speeds, warned):
     expect(run("ratios", "train"), (0, rows + warned, ""))
 
 
-def check_frequencies(rpm, exact, old, warned):
+def check_frequencies(running, exact, old, warned):
     rows = [["part", "cause", "exact Hz"] + (["old Hz", "old error"] if old else [])]
     for key, hertz in exact.items():
         rows.append([*key, fixed(hertz)])
@@ -353,7 +360,7 @@ def check_frequencies(rpm, exact, old, warned):
             rows[-1] += [fixed(old[key]), *error]
             seen["an old frequency whose exact one is 0"] += not hertz
     footer = [] if old else [[""], *NO_OLD_METHOD]
-    expect(run("frequencies", "train", "--rpm", rpm), (0, rows + footer + warned, ""))
+    expect(run("frequencies", "train", *running), (0, rows + footer + warned, ""))
 
 
 def multiple(harmonic, name):
@@ -422,14 +429,14 @@ def any_peaks(methods, reach):
     return [fixed(peak, 3) for peak in peaks if peak > Fraction(1, 100)]
 
 
-def check_labels(train, rpm, exact, old, warned, reach):
+def check_labels(train, running, exact, old, warned, reach):
     amount, unit = random.choice([("0", "Hz"), ("0.05", "Hz"), ("0.25", "%"), ("3", "%")])
     harmonics = random.choice([1, 1, 3])
     named = {"old": old, "exact": exact} if old else {"exact": exact}
     methods = [Method(name, train, signals, harmonics, reach) for name, signals in named.items()]
     peaks = any_peaks(methods, reach)
     Path("peaks").write_text("\n".join(peaks))
-    options = ["--rpm", rpm, "--tolerance", amount + unit, "--harmonics", str(harmonics)]
+    options = [*running, "--tolerance", amount + unit, "--harmonics", str(harmonics)]
     code, output, errors = run("label", "train", "peaks", *options, "--sidebands", str(reach))
     expect((code, errors), (0, ""))
 
@@ -468,6 +475,29 @@ def check_labels(train, rpm, exact, old, warned, reach):
     expect(output, table + [[summary]] + ([] if old else NO_OLD_METHOD) + warned)
 
 
+def check_at(train, rpm, speeds, rounded, warned):
+    """Gives the speed at each shaft in turn, and labels peaks from one of those."""
+    reports = []
+    for shaft, ratio in speeds.items():
+        running = ["--rpm", rpm, "--at", shaft]
+        if ratio == 0:
+            seen["--at a shaft that's held still"] += shaft != HOUSING
+            why = f"gearfreq: --at: {shaft} doesn't turn, as seen from the housing\n"
+            expect(run("frequencies", "train", *running), (2, [], why))
+            continue
+
+        hertz, old_ratio = Fraction(rpm) / 60, rounded.get(shaft, ratio)
+        exact = exact_signals(train, speeds, hertz / abs(ratio))
+        old = old_signals(train, rounded, hertz / abs(old_ratio)) if rounded else {}
+        check_frequencies(running, exact, old, warned)
+        reports.append((running, exact, old))
+        seen["--at a shaft that turns backward"] += ratio < 0
+        seen["--at a shaft that orbits"] += train.carriers[shaft] != HOUSING
+        seen["--at a shaft whose ratio is rounded"] += old_ratio != ratio
+        seen["--at a shaft outside the old layout"] += bool(rounded) and shaft not in rounded
+    check_labels(train, *random.choice(reports), warned, random.choice([0, 2]))
+
+
 def check(train):
     Path("train").write_text("\n".join(train.lines))
     speeds = train.solve()
@@ -482,12 +512,14 @@ def check(train):
 
     rpm = random.choice(["18", "12.1", "1.5e3"])
     exact = exact_signals(train, speeds, Fraction(rpm) / 60)
-    old = old_signals(train, speeds, Fraction(rpm) / 60) if train.layout else {}
+    rounded = old_speeds(train, speeds) if train.layout else {}
+    old = old_signals(train, rounded, Fraction(rpm) / 60) if rounded else {}
     warned = warnings(train)
     check_ratios(train, speeds, warned)
-    check_frequencies(rpm, exact, old, warned)
+    check_frequencies(["--rpm", rpm], exact, old, warned)
     for reach in [0, random.choice([1, 2, 3, 20])]:
-        check_labels(train, rpm, exact, old, warned, reach)
+        check_labels(train, ["--rpm", rpm], exact, old, warned, reach)
+    check_at(train, rpm, speeds, rounded, warned)
 
 
 random.seed(1)
@@ -527,5 +559,10 @@ CASES = [
     "both sides by the old method",
     "both sides by the exact method",
     "both sides of a harmonic",
+    "--at a shaft that's held still",
+    "--at a shaft that turns backward",
+    "--at a shaft that orbits",
+    "--at a shaft whose ratio is rounded",
+    "--at a shaft outside the old layout",
 ]
 assert all(seen[case] >= 20 for case in CASES), seen
