@@ -147,6 +147,8 @@ pub fn Fraction.times(self, count: Int) -> Fraction {
 pub fn Fraction.div(self, other: Fraction) -> Fraction {
   require not other.is_zero()
 
+  claim @is_product(other, result)
+
   Fraction.of(@numerator.mul(other.denominator), @denominator.mul(other.numerator))
 }
 

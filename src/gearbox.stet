@@ -4,9 +4,10 @@ import ./lines { refuse }
 import ./measurements { Rpm }
 import ./motion { is_locked, is_undetermined }
 import ./old_method
-import ./signals { Signal }
+import ./rates
+import ./signals { Signal, is_signal }
 import ./speeds { Reading, Speeds, Unsolvable }
-import ./train { Train }
+import ./train { Train, housing }
 import ./train_file
 
 pub type Gearbox { pub readonly train: Train, pub readonly speeds: Speeds }
@@ -45,6 +46,16 @@ pub fn Gearbox.exact_signals(self, reading: Reading) -> List<Signal> {
   claim last signals.exact(declared, solved, hertz) returned found
     and identical((declared, solved, found), (@train, @speeds, result))
     and identical(hertz, @speeds.input_hertz(reading))
+    and @speeds.explains(hertz, reading)
+
+  // A shaft on a fixed axis is reported at exactly the speed that was given for it.
+  claim if reading.shaft != housing
+      and @train.shafts.get(reading.shaft) is some(shaft)
+      and shaft.carrier == housing {
+    any signal in result {
+      is_signal(signal, :shaft, shaft.name, "rotation", rates.of(reading.hertz))
+    }
+  }
 
   signals.exact(@train, @speeds, @speeds.input_hertz(reading))
 }

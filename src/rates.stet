@@ -61,6 +61,15 @@ pub proof fn rate_of_product(rate: Rate, number: Fraction, factor: Fraction, pro
   claim rate.scaled(factor).equals(product)
 }
 
+pub proof fn only_one_factor(rate: Rate, a: Fraction, b: Fraction, product: Fraction) {
+  require rate.above != 0, rate.scaled(a).equals(product), rate.scaled(b).equals(product)
+  claim of(a).equals(b)
+
+  common = rate.above * product.denominator.value()
+  prove a.numerator.value() * b.denominator.value() * common
+    == b.numerator.value() * a.denominator.value() * common
+}
+
 pub proof fn rate_of_multiple(rate: Rate, number: Fraction, count: Int, multiple: Fraction) {
   require rate.equals(number),
     multiple.is_quotient(number.numerator.value() * count, number.denominator.value())

@@ -46,9 +46,36 @@ pub fn Speeds.hertz(self, shaft: ShaftId, frame: ShaftId, input_hertz: Fraction)
   ratio.mul(input_hertz)
 }
 
+// Whether this speed of the input turns the reading's shaft at exactly the reading's speed.
+pub spec fn Speeds.explains(self, input_hertz: Fraction, reading: Reading) -> Bool {
+  rates.turns(self, reading.shaft, housing).scaled(input_hertz).equals(reading.hertz)
+}
+
 // Works back to how many times a second the input turns, from a shaft that isn't standing still.
 pub fn Speeds.input_hertz(self, reading: Reading) -> Fraction {
-  reading.hertz.div(@ratio(reading.shaft).abs())
+  claim @explains(result, reading)
+
+  // No other speed of the input would do, so it's the one that could have been given instead.
+  claim every other: Fraction {
+    if @explains(other, reading) { rates.of(other).equals(result) }
+  } by {
+    rates.only_one_factor(rates.turns(self, reading.shaft, housing), other, result, reading.hertz)
+  }
+
+  claim if reading.shaft == @input and @motion().speed(housing) == 0 {
+    rates.of(reading.hertz).equals(result)
+  }
+
+  ratio = @ratio(reading.shaft).abs()
+  prove rates.turns(self, reading.shaft, housing).equals(ratio)
+  hertz = reading.hertz.div(ratio)
+  proof rates.rate_of_product(
+    rates.turns(self, reading.shaft, housing),
+    ratio,
+    hertz,
+    reading.hertz,
+  )
+  hertz
 }
 
 pub fn solve(train: Train) -> Speeds {
