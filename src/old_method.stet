@@ -46,7 +46,40 @@ spec fn are_exact(spins: [(ShaftId, Order)], shafts: [Shaft], speeds: Speeds) ->
 // `speeds` only gives what the old module can't: the shafts' directions, and the input's speed if
 // the reading is from outside the layout.
 pub fn rounded(train: Train, speeds: Speeds, layout: OldLayout, reading: Reading) -> List<Signal> {
-  proved require are_in_order(train.shafts)
+  proved require are_in_order(train.shafts), speeds.motion().speed(housing) == 0
+
+  // Its shafts all turn by one speed of the input. That turns the reading's shaft at exactly the
+  // reading's speed, or is the exact method's if that shaft is outside the layout.
+  claim if succeeds {
+    last Ratios.of(_, _, _) returned ratios
+      and ratios.input_hertz(speeds, reading) is some(input_hertz)
+      and (every shaft in main_shafts(train, layout) {
+        any turning in result {
+          turning.part.kind is :shaft
+            and turning.part.name == train.shafts[shaft].name
+            and ratios.gives(
+              rates.of(turning.hertz),
+              shaft,
+              carrier_of(train.shafts, shaft),
+              input_hertz,
+            )
+        }
+      })
+      and if reading.shaft == speeds.input {
+        identical(input_hertz, reading.hertz)
+      } else if main_shafts(train, layout).has(reading.shaft) {
+        ratios.gives(rates.of(reading.hertz), reading.shaft, housing, input_hertz)
+      } else {
+        speeds.explains(input_hertz, reading)
+      }
+  }
+
+  // It only refuses a shaft that stands still by its ratios, and never the input.
+  claim if fails {
+    reading.shaft != speeds.input
+      and last Ratios.of(_, _, _) returned ratios
+      and ratios.stands_still(reading.shaft)
+  }
 
   // Every bearing within the layout has the four formulas, at the speed between its races.
   claim if succeeds {
@@ -75,7 +108,7 @@ pub fn rounded(train: Train, speeds: Speeds, layout: OldLayout, reading: Reading
     last OldModule.gearbox returned gearbox
       and last Ratios.input_hertz(_, _, _) returned some(input_hertz)
       and if are_exact(spins_of(train, layout, gearbox), train.shafts, speeds) {
-        every bearing in train.bearings {
+        speeds.explains(input_hertz, reading) and every bearing in train.bearings {
           if is_within(bearing, train, layout) {
             any OldModule.bearing(geometry) returned orders {
               identical(geometry, bearing.geometry)
@@ -188,10 +221,18 @@ spec fn Ratios.turns(self, shaft: ShaftId, frame: ShaftId) -> Rate {
   rates.gap(a, b)
 }
 
+spec fn Ratios.stands_still(self, shaft: ShaftId) -> Bool {
+  @has_both(shaft, housing) and @turns(shaft, housing).above == 0
+}
+
 // A carrier has to come before the shafts on it.
 fn Ratios.of(spins: [(ShaftId, Order)], shafts: [Shaft], speeds: Speeds) -> Ratios {
   spec is_unrounded = speeds.motion().speed(speeds.input) != 0 and are_exact(spins, shafts, speeds)
   claim result.by_shaft.has(housing) and every spin in spins { result.by_shaft.has(spin.0) }
+  claim every shaft, _ in result.by_shaft {
+    shaft == housing or any spin in spins { spin.0 == shaft }
+  }
+
   claim if is_unrounded { result.are_exact(speeds) }
 
   var by_shaft = Map.of_pairs([(housing, Fraction.whole(0))])
@@ -228,9 +269,46 @@ fn directed(order: Order, speeds: Speeds, shaft: ShaftId, carrier: ShaftId) -> F
 // Works back to how many times a second the input turns, by the exact ratio if the reading's shaft
 // is outside the layout. It's none if rounding has left that shaft standing still.
 fn Ratios.input_hertz(self, speeds: Speeds, reading: Reading) -> Fraction? {
+  claim (result is none) == (reading.shaft != speeds.input and @stands_still(reading.shaft))
+  claim if result is some(hertz) {
+    if reading.shaft == speeds.input {
+      identical(hertz, reading.hertz)
+    } else if @has_both(reading.shaft, housing) {
+      @gives(rates.of(reading.hertz), reading.shaft, housing, hertz)
+    } else {
+      speeds.explains(hertz, reading)
+    }
+  }
+
+  claim if result is some(hertz)
+      and @are_exact(speeds)
+      and speeds.motion().speed(housing) == 0
+      and speeds.motion().speed(speeds.input) != 0 {
+    speeds.explains(hertz, reading)
+  }
+
   if reading.shaft == speeds.input { return reading.hertz }
-  ratio = @by_shaft.get(reading.shaft) else return speeds.input_hertz(reading)
-  if ratio.is_zero() { none } else { reading.hertz.div(ratio.abs()) }
+  ratio = @between(reading.shaft, housing) else return speeds.input_hertz(reading)
+  prove ratio.is_zero() == @stands_still(reading.shaft)
+  if ratio.is_zero() { return none }
+
+  input_hertz = reading.hertz.div(ratio)
+  proof rates.rate_of_product(@turns(reading.shaft, housing), ratio, input_hertz, reading.hertz)
+  proof gives_only(self, reading.hertz, reading.shaft, housing, input_hertz)
+  prove if @are_exact(speeds) { speeds.explains(input_hertz, reading) } by {
+    gives_exact_speed(self, speeds, reading.shaft, housing, input_hertz)
+  }
+
+  input_hertz
+}
+
+fn Ratios.between(self, shaft: ShaftId, frame: ShaftId) -> Fraction? {
+  claim (result is not none) == @has_both(shaft, frame)
+  claim if result is some(ratio) { @turns(shaft, frame).equals(ratio) }
+
+  ratio = (try @by_shaft.get(shaft)).sub(try @by_shaft.get(frame)).abs()
+  prove @turns(shaft, frame).equals(ratio)
+  ratio
 }
 
 // How many times a second `shaft` turns, in either direction, as seen from `frame`. It's none if
@@ -245,8 +323,7 @@ fn Ratios.hertz(self, shaft: ShaftId, frame: ShaftId, input_hertz: Fraction) -> 
       }
   }
 
-  ratio = (try @by_shaft.get(shaft)).sub(try @by_shaft.get(frame)).abs()
-  prove @turns(shaft, frame).equals(ratio)
+  ratio = try @between(shaft, frame)
   hertz = ratio.mul(input_hertz)
   proof rates.rate_of_product(@turns(shaft, frame), ratio, input_hertz, hertz)
   proof gives_only(self, hertz, shaft, frame, input_hertz)
