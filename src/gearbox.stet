@@ -7,12 +7,12 @@ import ./old_method
 import ./rates
 import ./signals { Signal, is_signal }
 import ./speeds { Reading, Speeds, Unsolvable }
-import ./train { Train, housing }
+import ./train { Train, have_own_names, housing }
 import ./train_file
 
 pub type Gearbox { pub readonly train: Train, pub readonly speeds: Speeds }
   // Every report is made from a Gearbox, so none can have speeds that break these rules.
-  claim are_in_order(@train.shafts)
+  claim are_in_order(@train.shafts) and have_own_names(@train.shafts)
   claim every mesh in @train.meshes { has_right_frame(@train.shafts, mesh) }
   claim @speeds.input == @train.input and @speeds.motion().is_possible(@train)
   claim @speeds.motion().speed(@train.input) != 0  // Standing still is possible for any train.
@@ -35,6 +35,20 @@ pub fn Gearbox.read(text: Str) -> Gearbox {
 
 // Takes the speed to be that of the shaft named `at`, or else the input's.
 pub fn Gearbox.reading(self, rpm: Rpm, at: Text?) -> Reading {
+  claim if succeeds { identical(result.hertz, rpm.hertz) }
+
+  // Naming the input changes nothing.
+  claim if at is none or at == @train.shafts[@train.input].name {
+    succeeds and result.shaft == @train.input
+  }
+
+  // A name is accepted just if it's that of a shaft that turns.
+  claim if at is some(wanted) {
+    succeeds == (any id in 0..@train.shafts.size {
+      @train.shafts[id].name == wanted and @speeds.motion().speed(id) != 0
+    }) and if succeeds { @train.shafts.get(result.shaft)?.name == wanted }
+  }
+
   name = at else return Reading { shaft: @train.input, hertz: rpm.hertz }
   shaft = @train.shafts.find_where(its => its.name == name)
     else refuse("the train has no shaft named {name}")
@@ -63,6 +77,10 @@ pub fn Gearbox.exact_signals(self, reading: Reading) -> List<Signal> {
 // Returns none if the train doesn't have the old module's layout.
 pub fn Gearbox.old_signals(self, reading: Reading) -> List<Signal>? {
   claim if succeeds { (result is none) == (@train.old_layout is none) }
+  claim if fails {
+    old_method.rounded failed _ and reading.shaft != @train.input
+  }
+
   claim if succeeds and result is some(given) {
     last old_method.rounded(declared, solved, layout, taken) returned found
       and identical((declared, solved, taken, found), (@train, @speeds, reading, given))

@@ -44,6 +44,14 @@ fn Command.train(self) -> cli.File {
   }
 }
 
+spec fn Command.names_a_shaft(self) -> Bool {
+  match self {
+    :ratios(_) => false
+    :frequencies(_, running) => running.at is not none
+    :label(_, _, labeling) => labeling.at is not none
+  }
+}
+
 data Failure { exit_code: u8, message: Text }
 
 const refused: u8 = 1
@@ -123,8 +131,7 @@ fn run(command: Command) {
   claim if fails {
     read_gearbox failed _
       or read_peaks failed _
-      or Gearbox.reading failed _
-      or Gearbox.old_signals failed _
+      or (command.names_a_shaft() and (Gearbox.reading failed _ or Gearbox.old_signals failed _))
       or io.with_stdout failed _
   }
 

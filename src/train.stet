@@ -41,6 +41,12 @@ pub data Train {
   old_layout: OldLayout? = none,
 } where housing < input < shafts.size
 
+pub spec fn have_own_names(shafts: [Shaft]) -> Bool {
+  every a in 0..shafts.size {
+    every b in 0..a { shafts[a].name != shafts[b].name }
+  }
+}
+
 pub fn Mesh.name(self) -> Text { "{@first.name} with {@second.name}" }
 
 pub fn Mesh.joins(self, a: Gear, b: Gear) -> Bool {

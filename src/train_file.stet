@@ -3,7 +3,8 @@ import ./axes { are_in_order, has_right_frame }
 import ./lines { refuse }
 import ./old_module { Count, Degrees, Geometry, Length }
 import ./train {
-  Bearing, Gear, Mesh, OldLayout, Shaft, ShaftId, Train, common_frame, housing, mate_count,
+  Bearing, Gear, Mesh, OldLayout, Shaft, ShaftId, Train, common_frame, have_own_names, housing,
+  mate_count,
 }
 
 const bearing_usage =
@@ -18,12 +19,13 @@ type Draft {
   bearings: List<Bearing> = [],
   old_layout: OldLayout? = none,
 }
-  claim are_in_order(@shafts)
+  claim are_in_order(@shafts) and have_own_names(@shafts)
   claim every mesh in @meshes { has_right_frame(@shafts, mesh) }
 
 pub fn parse(text: Str) -> Train {
   claim if succeeds {
     are_in_order(result.shafts)
+      and have_own_names(result.shafts)
       and every mesh in result.meshes { has_right_frame(result.shafts, mesh) }
   }
 
