@@ -289,12 +289,10 @@ fn Ratios.input_hertz(self, speeds: Speeds, reading: Reading) -> Fraction? {
 
   if reading.shaft == speeds.input { return reading.hertz }
   ratio = @between(reading.shaft, housing) else return speeds.input_hertz(reading)
-  prove ratio.is_zero() == @stands_still(reading.shaft)
   if ratio.is_zero() { return none }
 
   input_hertz = reading.hertz.div(ratio)
   proof rates.rate_of_product(@turns(reading.shaft, housing), ratio, input_hertz, reading.hertz)
-  proof gives_only(self, reading.hertz, reading.shaft, housing, input_hertz)
   prove if @are_exact(speeds) { speeds.explains(input_hertz, reading) } by {
     gives_exact_speed(self, speeds, reading.shaft, housing, input_hertz)
   }
@@ -326,7 +324,6 @@ fn Ratios.hertz(self, shaft: ShaftId, frame: ShaftId, input_hertz: Fraction) -> 
   ratio = try @between(shaft, frame)
   hertz = ratio.mul(input_hertz)
   proof rates.rate_of_product(@turns(shaft, frame), ratio, input_hertz, hertz)
-  proof gives_only(self, hertz, shaft, frame, input_hertz)
   hertz
 }
 

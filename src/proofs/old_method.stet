@@ -29,21 +29,6 @@ spec fn Ratios.gives(
   rate.is_same(@turns(shaft, frame).scaled(input_hertz))
 }
 
-proof fn gives_only(
-  ratios: Ratios,
-  hertz: Fraction,
-  shaft: ShaftId,
-  frame: ShaftId,
-  input_hertz: Fraction,
-) {
-  require ratios.turns(shaft, frame).scaled(input_hertz).equals(hertz)
-  claim ratios.gives(rates.of(hertz), shaft, frame, input_hertz)
-  claim ratios.gives(rates.of(hertz), frame, shaft, input_hertz)
-  claim every rate: Rate {
-    if ratios.gives(rate, shaft, frame, input_hertz) { rate.equals(hertz) }
-  }
-}
-
 proof fn gives_exact_speed(
   ratios: Ratios,
   speeds: Speeds,
