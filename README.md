@@ -15,13 +15,30 @@ The last prints five peaks. At this one, the old module would have blamed the wr
       old    mesh low-gear with middle-pinion  meshing            140.2200 Hz
       exact  bearing high                      outer race (BPFO)  140.2165 Hz
 
-- `--rpm` is the speed of the input shaft.
+- `--rpm` is the speed of the input shaft, or of the one that `--at SHAFT` names, as below.
 - `--tolerance` is a percentage of the peak, such as `0.25%`, or a width on each side, such as `0.1Hz`.
 - `--harmonics N` also tries each frequency's multiples, up to N times it.
 - `--sidebands N` also tries up to N sidebands on each side of a centre, as below. N is from 0, the default, to 20.
 - The peaks file has one frequency in Hz on each line. `-` reads it from standard input.
 
 It exits with 0 after any report, with 1 if the train or a peak is refused, with 2 for a wrong option or a file that can't be read, with 3 if a report couldn't be written, and with 141 if its reader closed the pipe.
+
+### The speed at another shaft
+If the tachometer isn't on the input, name its shaft with `--at`, in `frequencies` or `label`.
+
+    echo 550 | out/gearfreq label examples/turbine.train - --rpm 1500 --at high --tolerance 0.1Hz
+
+That prints:
+
+    550 Hz: identified
+      old    mesh middle-gear with high-pinion  meshing  550.0000 Hz
+      exact  mesh middle-gear with high-pinion  meshing  550.0000 Hz
+
+    1 peak: 0 changed, 0 ambiguous, 0 unidentified
+
+- `--rpm` is then that shaft's speed as seen from the housing, whichever way it turns. A planet's rotation is still reported against its carrier, so that row won't show the speed that you gave.
+- The exact method works back to the input's speed by the exact ratio. The old method uses its own rounded one, here 82.08, so the two can differ on the rotor's speed. If the shaft is outside the old layout, the old method takes the input's speed from the exact method.
+- It exits with 2, and prints no report, if the train has no such shaft, or if that stands still in the housing by either method.
 
 ### Sidebands
 A worn gear puts peaks on each side of its meshing frequency, and their spacing tells which gear it is.
@@ -62,7 +79,7 @@ Write one statement on each line, and declare a name before you use it. `#` begi
 | Statement | Meaning |
 |-|-|
 | `shaft NAME [on CARRIER] [copies N]` | A shaft. With `on`, it orbits on another. `copies 3` means three identical planets, and only planets that are declared this way are counted together. The shaft `housing` always exists, and never turns. |
-| `input SHAFT` | The shaft that ratios and `--rpm` refer to. |
+| `input SHAFT` | The shaft that ratios refer to. Without `--at`, so does `--rpm`. |
 | `gear NAME on SHAFT teeth N [internal]` | A gear. Put a fixed ring on `housing`. |
 | `mesh GEAR GEAR` | Two gears in contact. |
 | `bearing NAME on SHAFT [in SHAFT] rollers N diameter D pitch D angle A` | A bearing between a shaft and its carrier or the housing, or else the shaft after `in`. The roller and pitch diameters are in any one unit, and the contact angle is in degrees. |
@@ -84,13 +101,17 @@ These hold for every input, whenever the program gives an answer.
 - **The old method has every bearing whose races are on its five shafts or the housing,** with the same four formulas and the same rules for sidebands. If the old module's speeds for those shafts are the exact ones, the bearing has the exact method's frequencies, centres and spacings. One that holds a shaft in its carrier is always at the old method's speed for that shaft. For the others, the speed between the races when a ratio is rounded is only tested.
 - **Each report is given the files and options just as they were parsed,** and is printed whole. So nothing caps or changes `label`'s harmonics, sidebands, tolerance or list of peaks.
 - **`label` uses the train and the speed that it's given,** for both methods, and skips the old one only if there's no layout. `--rpm` is divided by exactly 60.
+- **The exact method turns the shaft that `--at` names at exactly the given speed.** Its frequencies are those of the one speed of the input that does that.
+- **So does the old method, by its own ratios,** for the planets and the three shafts after them. For the input, it takes the speed as it's given, and for a shaft outside its layout, it takes the exact method's speed of the input. That its ratios are the rounded ones, with 1 for the rotor, is only tested.
+- **Naming the input changes nothing:** the report is given the same shaft and speed as without `--at`.
+- **`--at` is refused only if it names no shaft, or one that stands still** in the housing by either method.
 - **Every part that fits is named,** at any harmonic up to `--harmonics` and any sideband up to `--sidebands`, and no other, given each method's frequencies, centres and spacings. Asking for more sidebands never drops a part. The comparison with the tolerance doesn't round. Each peak gets one entry, in order, whose table has a row for each of those parts beside its method. The proof stops where the rows are handed to the library that lines them up.
 - **The table of sidebands lists exactly those that the entries show on both sides of a centre,** whatever order the peaks are in. Each fault and h has one row, in order, with each of its k once, rising. The table follows the entries just when `--sidebands` is above 0. Turning a row into words is only tested.
 - **A peak is changed exactly when the methods blame different parts,** it's ambiguous by a method exactly when that blames more than one, and it's unidentified exactly when neither blames any. Its verdict has each of those words just when it applies, and the totals count them.
-- **The warnings are for exactly the rings and suns that are more than 4 teeth out.** They're printed after the whole report. Once the files have been accepted, the exit code is 0 unless printing fails.
+- **The warnings are for exactly the rings and suns that are more than 4 teeth out.** They're printed after the whole report. Once the files and any `--at` have been accepted, the exit code is 0 unless printing fails.
 
 ## What's only tested or checked
-test/model.py compares every cell of the three reports with a separate model's, on 500 generated trains. They include planets that carry planets, locked and undetermined trains, planets with several rings and suns, and old layouts with extra parts and internal gears.
+test/model.py compares every cell of the three reports with a separate model's, on 500 generated trains. They include planets that carry planets, locked and undetermined trains, planets with several rings and suns, and old layouts with extra parts and internal gears. Each train that can be solved is also run with `--at` at every shaft.
 - Tested: reading the files and options, which includes that every line is read and that no two parts of a kind share a name; that `--harmonics` takes any 64-bit count, and `--sidebands` just 0 to 20; and checking the `old-layout` line.
 - Tested: the C module, including how it rounds a tie; turning its floats into fractions, which recovers a bearing's exact values where they're simple fractions (NOTES.md has the limit); and the old method's frequencies for shafts, meshes and gears, its gears' sidebands, and that it has no others.
 - Tested: that fractions are in lowest terms; the `ratios` and `frequencies` reports; the wording of refusals; the warnings' text and order, and that none is repeated; and in `label`, which of a fault's fitting sidebands is shown, the order of an entry's rows, the causes, the printed frequencies and the line of totals.
