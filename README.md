@@ -93,22 +93,36 @@ A planetary stage's ring should have about as many teeth as its sun and two plan
 This one rule can't catch every slip. It needs a ring and a sun that mesh with the same orbiting gear, and share its carrier's axis. So it misses a slip in stepped planets, in planets that mesh with each other, or in parallel stages.
 
 ## What's proved
-These hold for every input, whenever the program gives an answer.
+These hold for every input, whenever the program gives an answer. The proofs begin once the files and options have been parsed, and take the C module's answers as given. They cover which parts `label` names, and its verdicts. Parsing, the C module, the `ratios` and `frequencies` reports, the printed numbers, lining up columns and the wording of messages are only tested, as the next section says.
+
+Speeds:
 - **No gear slips.** The ratios are exact fractions that satisfy every mesh's equation, with the input turning and the housing still.
-- **Each mesh's equation is relative to the right shaft:** the only one that carries both gears, or carries one around the other. Whether the gears would physically fit isn't checked, apart from the warning above.
-- **A train is called locked exactly when its input can't turn.** Once its file has been parsed, it's otherwise refused exactly when some shaft can turn with the input held, and just those shafts are named.
-- **The exact method gives each part all of its frequencies, and no others.** A shaft has its rotation. A mesh has its meshing frequency, which is the same from either gear, and each of its gears has a tooth fault that counts the copies that it strikes. A bearing has the four that C gives for its sizes, times the speed between its races. Just the faults above have sidebands, with those centres and spacings.
-- **The old method has every bearing whose races are on its five shafts or the housing,** with the same four formulas and the same rules for sidebands. If the old module's speeds for those shafts are the exact ones, the bearing has the exact method's frequencies, centres and spacings. One that holds a shaft in its carrier is always at the old method's speed for that shaft. For the others, the speed between the races when a ratio is rounded is only tested.
-- **Each report is given the files and options just as they were parsed,** and is printed whole. So nothing caps or changes `label`'s harmonics, sidebands, tolerance or list of peaks.
-- **`label` uses the train and the speed that it's given,** for both methods, and skips the old one only if there's no layout. `--rpm` is divided by exactly 60.
-- **The exact method turns the shaft that `--at` names at exactly the given speed.** Its frequencies are those of the one speed of the input that does that.
-- **So does the old method, by its own ratios,** for the planets and the three shafts after them. For the input, it takes the speed as it's given, and for a shaft outside its layout, it takes the exact method's speed of the input. That its ratios are the rounded ones, with 1 for the rotor, is only tested.
-- **Naming the input changes nothing:** the report is given the same shaft and speed as without `--at`.
+- **Each mesh is worked out from the right shaft:** the only one that carries both gears, or carries one around the other. Whether the gears would physically fit isn't checked, apart from the warning above.
+- **A train is called locked exactly when its input can't turn.** So a train in which other shafts are jammed is accepted, and they have a ratio of 0.
+- **Any other train is refused exactly when some shaft can turn with the input held,** and just those shafts are named.
+
+Frequencies:
+- **The exact method gives each part all of its frequencies, and no others.** A shaft has its rotation, and a mesh has its meshing frequency, which is the same from either gear. Each gear in a mesh has a tooth fault, which counts every copy of its mate that it strikes. A bearing has the C module's four frequencies, at the speed between its races. Just the faults under "Sidebands" have sidebands, with those centres and spacings.
+- **The old method covers every bearing whose races are on its five shafts or the housing,** with the same four formulas and the same rules for sidebands. A bearing that holds a shaft in its carrier goes by the old method's speed for that shaft.
+- **If the old method's five ratios are the exact ones, both methods agree about those bearings,** sidebands included.
+
+The rest of the old method is only tested: that each shaft gets its own rounded ratio, the speed between two shafts when a ratio is rounded, and the frequencies of meshes and gears.
+
+`--rpm` and `--at`:
+- **The exact method turns the shaft that `--at` names at exactly the given speed.** Its frequencies are those of the one speed of the input that does that. `--rpm` is divided by exactly 60.
+- **So does the old method, by its own ratios.** For a shaft outside its layout, it takes the input's speed from the exact method.
+- **Naming the input changes nothing.**
 - **`--at` is refused only if it names no shaft, or one that stands still** in the housing by either method.
-- **Every part that fits is named,** at any harmonic up to `--harmonics` and any sideband up to `--sidebands`, and no other, given each method's frequencies, centres and spacings. Asking for more sidebands never drops a part. The comparison with the tolerance doesn't round. Each peak gets one entry, in order, whose table has a row for each of those parts beside its method. The proof stops where the rows are handed to the library that lines them up.
-- **The table of sidebands lists exactly those that the entries show on both sides of a centre,** whatever order the peaks are in. Each fault and h has one row, in order, with each of its k once, rising. The table follows the entries just when `--sidebands` is above 0. Turning a row into words is only tested.
-- **A peak is changed exactly when the methods blame different parts,** it's ambiguous by a method exactly when that blames more than one, and it's unidentified exactly when neither blames any. Its verdict has each of those words just when it applies, and the totals count them.
-- **The warnings are for exactly the rings and suns that are more than 4 teeth out.** They're printed after the whole report. Once the files and any `--at` have been accepted, the exit code is 0 unless printing fails.
+
+Labels:
+- **`label` uses the train, speed, peaks, tolerance, harmonics and sidebands just as they were parsed,** with none capped or dropped. It skips the old method only if there's no `old-layout` line.
+- **Every part that fits a peak is named, and no other,** at any harmonic up to `--harmonics` and any sideband up to `--sidebands`. Each peak gets one entry, in order, with a row for each of those parts beside its method. The comparison with the tolerance doesn't round, and asking for more sidebands never drops a part.
+- **A peak is changed exactly when the methods blame different parts.** It's ambiguous by a method exactly when that blames more than one, and unidentified exactly when neither blames any. The peaks with each verdict are counted rightly, but printing those totals is only tested.
+- **The table of sidebands lists exactly those that the entries show on both sides of a centre,** whatever order the peaks are in. An entry shows only a fault's nearest sideband, so asking for more can take a row out of the table. The table follows the entries just when `--sidebands` is above 0. Turning its rows into words is only tested.
+
+Warnings and output:
+- **A ring and a sun that mesh with the same orbiting gear, on its carrier's axis, get a warning exactly when they're more than 4 teeth out.** No other gears are checked. So there's no warning for planets on fixed axes, or for a ring that isn't declared `internal`.
+- **Each report is printed whole, and then its warnings.** Once the files and any `--at` have been accepted, the exit code is 0 unless printing fails.
 
 ## What's only tested or checked
 test/model.py compares every cell of the three reports with a separate model's, on 500 generated trains. They include planets that carry planets, locked and undetermined trains, planets with several rings and suns, and old layouts with extra parts and internal gears. Each train that can be solved is also run with `--at` at every shaft.
