@@ -1,8 +1,5 @@
 # Notes
 
-## Open question
-- What should `--at` do with a shaft that turns, but stands still by the old method's rounded ratios? That happens after a stage whose ratio rounds to 0.0, and to planets if ring / planet rounds to 1.0. The old method covers the shaft and can't give it my speed, so any report would break rule 9. For now it exits with 2, and says that the exact method can be used alone by leaving out the `old-layout` line.
-
 ## Rules that must always hold
 1. The speed ratios that I'm given are exact fractions, and no gear contact that I declared slips at those speeds.
 2. I'm never given speeds for a train that's locked, or that has a shaft whose speed the input doesn't decide.
@@ -20,6 +17,7 @@
 - All axes are parallel, so there are no bevel or worm gears.
 - A train is locked if its input shaft can't turn. Another shaft that the gears hold still is accepted, with a ratio of 0, even if nothing connects it to the input. `label` doesn't mention it.
 - `--at` exits with 2 and prints no report if its shaft doesn't turn in the housing, since no speed of the input could give it mine. That includes `housing` itself, and a planet that orbits without turning.
+- `--at` also exits with 2 for a shaft that only the old method's rounding stops, and says that leaving out the `old-layout` line uses the exact method alone. That happens after a stage whose ratio rounds to 0.0, and to planets if ring / planet rounds to 1.0.
 - A train that's refused exits with 1, whatever `--at` names.
 - A train that can't be built is solved as declared, even if a gear both meshes with a carrier's rim and is its sun.
 - Each gear on an orbiting shaft is checked against each pair of a ring (internal) and a sun (external) that mesh with that same gear and share its carrier's axis. A pair gets a warning if the ring's teeth differ from sun + 2 x planet by more than 4, either way.
