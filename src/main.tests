@@ -705,6 +705,72 @@ test "only a fault's nearest sideband is shown, and counted in the table" with s
   })
 }
 
+test "two readings of a meshing harmonic aren't sidebands on both sides" with scenarios {
+  with_tool(() => {
+    command = "label turbine - --rpm 18 --tolerance 1% --harmonics 2 --sidebands 1"
+    expect run_command(command, input: "281.1\n281.2\n") == printed("""
+      281.1 Hz: ambiguous by both methods
+        old    mesh low-gear with middle-pinion  2 x meshing                                  280.4400 Hz
+        old    gear low-gear                     2 x meshing with middle-pinion, sideband +1  282.1500 Hz
+        old    bearing high                      2 x outer race (BPFO)                        282.4611 Hz
+        exact  mesh low-gear with middle-pinion  2 x meshing                                  281.1429 Hz
+        exact  gear low-gear                     2 x meshing with middle-pinion, sideband -1  279.4286 Hz
+        exact  bearing high                      2 x outer race (BPFO)                        280.4331 Hz
+
+      281.2 Hz: ambiguous by both methods
+        old    mesh low-gear with middle-pinion  2 x meshing                                  280.4400 Hz
+        old    gear low-gear                     2 x meshing with middle-pinion, sideband +1  282.1500 Hz
+        old    bearing high                      2 x outer race (BPFO)                        282.4611 Hz
+        exact  mesh low-gear with middle-pinion  2 x meshing                                  281.1429 Hz
+        exact  gear low-gear                     2 x meshing with middle-pinion, sideband +1  282.8571 Hz
+        exact  bearing high                      2 x outer race (BPFO)                        280.4331 Hz
+
+      Sidebands on both sides:
+        old    none
+        exact  none
+
+      2 peaks: 0 changed, 2 ambiguous, 0 unidentified
+      """)
+  })
+}
+
+test "a peak that's halfway from its centre to a sideband doesn't count" with scenarios {
+  with_tool(() => {
+    write_file(
+      "t",
+      """
+        shaft fast
+        shaft slow
+        input fast
+        gear pinion on fast teeth 20
+        gear wheel on slow teeth 40
+        mesh pinion wheel
+        """,
+    )
+    command = "label t - --rpm 60 --tolerance 0.5Hz --sidebands 2"
+    expect run_command(command, input: "19.5\n20.51\n18\n") == printed("""
+      19.5 Hz: ambiguous by the exact method
+        exact  mesh pinion with wheel  meshing                           20.0000 Hz
+        exact  gear pinion             meshing with wheel, sideband -1   19.0000 Hz
+        exact  gear wheel              meshing with pinion, sideband -1  19.5000 Hz
+
+      20.51 Hz: ambiguous by the exact method
+        exact  gear pinion  meshing with wheel, sideband +1   21.0000 Hz
+        exact  gear wheel   meshing with pinion, sideband +1  20.5000 Hz
+
+      18 Hz: identified
+        exact  gear pinion  meshing with wheel, sideband -2  18.0000 Hz
+
+      Sidebands on both sides:
+        exact  gear pinion  meshing with wheel   -2 +1
+        exact  gear wheel   meshing with pinion  -1 +1
+
+      3 peaks: 2 ambiguous, 0 unidentified
+      The train has no old-layout line, so only the exact method applies.
+      """)
+  })
+}
+
 test "each method has sidebands for just the faults that it covers" with scenarios {
   with_tool(() => {
     write_file("t", whole_ratios_with("""
