@@ -53,6 +53,14 @@ spec fn sideband_at(sidebands: Sidebands, harmonic: Int, offset: Int) -> Rate {
   rates.of(sidebands.centre).times(harmonic).plus(rates.of(sidebands.spacing).times(offset))
 }
 
+// Whether the peak is nearer to this match's sideband than to harmonic x centre. The two distances
+// have the same denominators.
+pub spec fn Match.beats_centre(self, peak: Fraction) -> Bool {
+  @signal.sidebands is some(sidebands)
+    and distance(sideband_at(sidebands, @harmonic, @offset), peak)
+      < distance(sideband_at(sidebands, @harmonic, 0), peak)
+}
+
 spec fn sideband_fits(
   sidebands: Sidebands,
   harmonic: Int,

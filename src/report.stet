@@ -5,7 +5,7 @@ import ./gearbox { Gearbox }
 import ./label { Finding, Label }
 import ./matching { Criteria, Harmonic, Match }
 import ./measurements { Peak }
-import ./sideband_tally { Centre, Family, Tally, shows }
+import ./sideband_tally { Centre, Family, Tally, counts }
 import ./signals { Signal }
 import ./speeds { Reading }
 import ./tooth_counts { Stage, doubtful_stages }
@@ -141,12 +141,16 @@ fn entries(peaks: [Peak], exact: [Signal], rounded: [Signal]?, criteria: Criteri
   claim result.unidentified
     == peaks.count(peak => Label.of(peak.hertz, exact, rounded, criteria).is_unidentified())
 
-  // A method's tally has just the sidebands that it shows for some peak, wherever that is in the
-  // list.
+  // A method's tally has just the sidebands that count for some peak, wherever that is in the list.
   claim every centre: Centre {
     every offset: Int {
       result.by_exact.has(centre, offset) == any peak in peaks {
-        shows(Label.of(peak.hertz, exact, rounded, criteria).by_exact.matches, centre, offset)
+        counts(
+          peak.hertz,
+          Label.of(peak.hertz, exact, rounded, criteria).by_exact.matches,
+          centre,
+          offset,
+        )
       }
     }
   }
@@ -155,7 +159,7 @@ fn entries(peaks: [Peak], exact: [Signal], rounded: [Signal]?, criteria: Criteri
     every offset: Int {
       result.by_old.has(centre, offset) == any peak in peaks {
         Label.of(peak.hertz, exact, rounded, criteria).by_old is some(by_old)
-          and shows(by_old.matches, centre, offset)
+          and counts(peak.hertz, by_old.matches, centre, offset)
       }
     }
   }

@@ -1,5 +1,6 @@
 // Keeps track of the sidebands that one method's entries show, to find those on both sides of a
 // centre. One sideband alone can fit by chance.
+import ./fraction { Fraction }
 import ./matching { Harmonic, Match }
 
 // A harmonic of the centre of a fault's sidebands. `fault` is its position in the method's signals.
@@ -33,6 +34,16 @@ spec fn Centre.is_before(self, other: Centre) -> Bool {
 pub spec fn shows(matches: [Match], centre: Centre, offset: Int) -> Bool {
   offset != 0 and any found in matches {
     found.position == centre.fault and found.harmonic == centre.harmonic and found.offset == offset
+  }
+}
+
+// Whether a peak that has these matches shows the sideband, and is nearer to it than to its centre.
+pub spec fn counts(peak: Fraction, matches: [Match], centre: Centre, offset: Int) -> Bool {
+  any found in matches {
+    found.position == centre.fault
+      and found.harmonic == centre.harmonic
+      and found.offset == offset
+      and found.beats_centre(peak)
   }
 }
 

@@ -372,7 +372,7 @@ class Method:
         self.name, self.signals, self.harmonics = name, signals, range(1, harmonics + 1)
         self.sidebands = sidebands_of(train, signals)
         self.offsets = [k for k in range(-reach, reach + 1) if k]
-        self.shown = defaultdict(set)
+        self.counted = defaultdict(set)
 
     def fitting_rows(self, peak, width):
         rows = []
@@ -394,7 +394,10 @@ class Method:
                 gap, _, h, k, at = fitting[0]
                 shown = f"{multiple(h, name)}, sideband {k:+}"
                 rows.append([self.name, part, shown, f"{fixed(at)} Hz"])
-                self.shown[part, cause, h].add(k)
+                from_centre = abs(h * centre - peak)
+                if gap < from_centre:
+                    self.counted[part, cause, h].add(k)
+                seen[f"nearer to the centre by the {self.name} method"] += from_centre < gap
                 seen[f"a sideband of {name.split()[0]} by the {self.name} method"] += 1
                 seen["sidebands that tie"] += sum(each[0] == gap for each in fitting) > 1
                 seen["a fault and its sideband both fit"] += is_own_fit
@@ -403,7 +406,7 @@ class Method:
     def both_sides(self):
         rows = []
         for (part, cause), h in itertools.product(self.signals, self.harmonics):
-            offsets = sorted(self.shown[part, cause, h])
+            offsets = sorted(self.counted[part, cause, h])
             if offsets and offsets[0] < 0 < offsets[-1]:
                 name = multiple(h, self.sidebands[part, cause][0])
                 rows.append([self.name, part, name, " ".join(f"{k:+}" for k in offsets)])
@@ -556,6 +559,8 @@ CASES = [
     "a sideband that's near, but not above 0",
     "sidebands that tie",
     "a fault and its sideband both fit",
+    "nearer to the centre by the old method",
+    "nearer to the centre by the exact method",
     "both sides by the old method",
     "both sides by the exact method",
     "both sides of a harmonic",
