@@ -8,7 +8,7 @@
 5. A peak is reported as changed exactly when the two methods blame different parts, and as ambiguous exactly when a method blames several.
 6. Both methods use the old module's bearing formulas, so only the speed ratios can make them disagree about a bearing whose races are on the old layout's shafts or the housing, sidebands included.
 7. I'm warned of exactly the planetary tooth counts that are more than 4 out, and a warning never changes a speed, a label or the exit code.
-8. The table of sidebands lists exactly those that the entries show on both sides of a centre, whatever order my peaks are in.
+8. The table of sidebands lists exactly the shown sidebands that count, for each fault and h that has one on both sides, whatever order my peaks are in.
 9. In every report, each method that covers the shaft that I name with `--at` has it turning in the housing at exactly the speed that I gave.
 10. With `--at`, the exact method's frequencies are just those that I'd get by giving the input's exact speed.
 11. Naming the input with `--at` changes nothing.
@@ -41,7 +41,7 @@
 - A fault whose centre or spacing is 0 has no sidebands, and a sideband at 0 Hz or below fits nothing. Each method uses its own centres and spacings, for just the faults that it covers.
 - For a bearing's sidebands, a shaft orbits if it's declared on another shaft than the housing, even if the gears hold that carrier still.
 - If several of a fault's sidebands fit a peak, the nearest is printed. A tie goes to the k nearer 0, then the smaller h, then the negative k. Its row goes where the fault's own row would, or just after that if both fit.
-- Only a printed sideband counts in the table of sidebands. So asking for more can take a row out of that table, if a peak then has a nearer sideband of the same fault.
+- Only a printed sideband can count in the table of sidebands. So asking for more can take a row out of that table, if a peak then has a nearer sideband of the same fault.
 - That table's rows go by method, then in that method's order of faults within an entry, then by h. With `--sidebands` above 0 it's always printed, even if there are no peaks.
 - C answers in floats, and each is taken to be a simple fraction within one part in 10^14 of it, as 9.066666666666666 is 136/15. For a real bearing or gearbox, that's the formula's exact value if its numerator times its denominator is under 10^13. Otherwise, as for most contact angles, a peak that close to the tolerance's limit can fall on either side.
 - In both files, a line ends at LF, CR LF, CR or any other of Unicode's line breaks, and so does a comment.

@@ -71,7 +71,7 @@ A sideband is at h x centre + k x spacing, for h from 1 to `--harmonics`, and k 
 
 A bearing's inner race is assumed to be the one that turns, unless either race is on an orbiting shaft. Then it's assumed to be the outer race, which has sidebands in place of the inner, and the roller's spacing is the speed between the races less the cage's frequency.
 
-**More sidebands bring more chance fits, so they need a tight tolerance.** One sideband alone can fit by chance. So the table after the entries lists each fault and h for which they show both a negative k and a positive k.
+**More sidebands bring more chance fits, so they need a tight tolerance.** One sideband alone can fit by chance. So the table after the entries lists each fault and h for which both a negative k and a positive k count. A sideband counts if an entry shows it, and that peak is nearer to it than to its own centre, h x centre, by that method. A tie doesn't count.
 
 ## Declaring a train
 Write one statement on each line, and declare a name before you use it. `#` begins a comment, in the peaks file too. examples/ has two whole trains.
@@ -118,7 +118,7 @@ Labels:
 - **`label` uses the train, speed, peaks, tolerance, harmonics and sidebands just as they were parsed,** with none capped or dropped. It skips the old method only if there's no `old-layout` line.
 - **Every part that fits a peak is named, and no other,** at any harmonic up to `--harmonics` and any sideband up to `--sidebands`. Each peak gets one entry, in order, with a row for each of those parts beside its method. The comparison with the tolerance doesn't round, and asking for more sidebands never drops a part.
 - **A peak is changed exactly when the methods blame different parts.** It's ambiguous by a method exactly when that blames more than one, and unidentified exactly when neither blames any. The peaks with each verdict are counted rightly, but printing those totals is only tested.
-- **The table of sidebands lists exactly those that the entries show on both sides of a centre,** whatever order the peaks are in. An entry shows only a fault's nearest sideband, so asking for more can take a row out of the table. The table follows the entries just when `--sidebands` is above 0. Turning its rows into words is only tested.
+- **The table of sidebands lists exactly the shown sidebands that count,** for each fault and h that has one on both sides, whatever order the peaks are in. An entry shows only a fault's nearest sideband, so asking for more can take a row out of the table. The table follows the entries just when `--sidebands` is above 0. Turning its rows into words is only tested.
 
 Warnings and output:
 - **A ring and a sun that mesh with the same orbiting gear, on its carrier's axis, get a warning exactly when they're more than 4 teeth out.** No other gears are checked. So there's no warning for planets on fixed axes, or for a ring that isn't declared `internal`.

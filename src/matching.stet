@@ -28,6 +28,26 @@ pub fn Match.hertz(self) -> Fraction {
   sidebands.centre.times(@harmonic).add(sidebands.spacing.times(@offset))
 }
 
+// A wide tolerance lets a sideband fit a peak that its centre explains at least as well.
+pub fn Match.is_nearer_than_centre(self, peak: Fraction) -> Bool {
+  claim result == @beats_centre(peak)
+
+  if @offset == 0 { return false }
+  sidebands = @signal.sidebands else panic("a sideband fitted")
+  Sidebands { centre, spacing, .. } = sidebands
+
+  // From the peak to the centre, and from there to the sideband, over a common denominator.
+  to_centre = centre.numerator.mul_int(@harmonic)
+    .mul(peak.denominator)
+    .sub(peak.numerator.mul(centre.denominator))
+    .mul(spacing.denominator)
+  shift = spacing.numerator.mul_int(@offset).mul(centre.denominator).mul(peak.denominator)
+  prove distance(sideband_at(sidebands, @harmonic, 0), peak) == to_centre.value().abs()
+  prove distance(sideband_at(sidebands, @harmonic, @offset), peak)
+    == (to_centre.value() + shift.value()).abs()
+  to_centre.add(shift).abs().compare(to_centre.abs()) < 0
+}
+
 // Whether the frequency is above 0 and within the tolerance of the peak, with the denominators
 // multiplied out. So a part that stands still fits nothing.
 spec fn is_near(hertz: Rate, peak: Fraction, tolerance: Tolerance) -> Bool {

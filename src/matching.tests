@@ -148,3 +148,16 @@ test "the sideband that's named is the first of all those that fit" (
   expect places(spaced("{centre}e-1", "{spacing}e-1"), "{peak}e-1", criteria)
     == ranks.sorted().first_items(1).map(rank => (rank.2, rank.3))
 }
+
+test "a peak that's halfway to a sideband isn't nearer to it, and one a hair further is" {
+  (offset, halfway, further) =
+    each((-2, "1.3", "1.29999999999999999999"), (1, "1.45", "1.45000000000000000001"))
+  found = Match { signal: spaced("0.7", "0.1"), position: 0, harmonic: 2, offset }
+  expect not found.is_nearer_than_centre(number(halfway))
+  expect found.is_nearer_than_centre(number(further))
+}
+
+test "a sideband is compared with its own centre, even if the peak is on another harmonic" {
+  found = Match { signal: spaced("10", "3"), position: 0, harmonic: 2, offset: -3 }
+  expect found.is_nearer_than_centre(number("10"))
+}

@@ -92,7 +92,7 @@ pub fn labels(gearbox: Gearbox, reading: Reading, peaks: [Peak], criteria: Crite
       and result.starts_with(listed.text)
   }
 
-  // If sidebands were asked for, the table of those that the entries show comes next.
+  // If sidebands were asked for, the table of those that count comes next.
   claim if criteria.sidebands == 0 {
     sideband_table never called
   } else if succeeds {
@@ -120,7 +120,7 @@ pub fn labels(gearbox: Gearbox, reading: Reading, peaks: [Peak], criteria: Crite
   output
 }
 
-// What's printed for a list of peaks, how many have each verdict, and which sidebands they show.
+// What's printed for a list of peaks, how many have each verdict, and which sidebands count.
 data Entries {
   text: Text = "",
   changed: Int = 0,
@@ -170,8 +170,8 @@ fn entries(peaks: [Peak], exact: [Signal], rounded: [Signal]?, criteria: Criteri
     if label.is_changed { all.changed += 1 }
     if label.is_ambiguous() { all.ambiguous += 1 }
     if label.is_unidentified() { all.unidentified += 1 }
-    all.by_exact.add(label.by_exact.matches)
-    if label.by_old is some(by_old) { all.by_old.add(by_old.matches) }
+    all.by_exact.add(peak.hertz, label.by_exact.matches)
+    if label.by_old is some(by_old) { all.by_old.add(peak.hertz, by_old.matches) }
     all.text.add(entry(peak, label))
   }
 

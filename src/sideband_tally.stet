@@ -1,18 +1,18 @@
-// Keeps track of the sidebands that one method's entries show, to find those on both sides of a
-// centre. One sideband alone can fit by chance.
+// Keeps track of the sidebands that count by one method, to find those on both sides of a centre.
+// One sideband alone can fit by chance.
 import ./fraction { Fraction }
 import ./matching { Harmonic, Match }
 
 // A harmonic of the centre of a fault's sidebands. `fault` is its position in the method's signals.
 pub data Centre { fault: Size, harmonic: Harmonic }
 
-// The offsets that were shown around a centre.
+// The offsets that count around a centre.
 pub data Family { centre: Centre, offsets: List<Int> }
 
 pub type Tally { offsets: Map<Centre, Set<Int>> }
 
 pub spec fn Tally.has(self, centre: Centre, offset: Int) -> Bool {
-  @offsets.get(centre) is some(shown) and shown.has(offset)
+  @offsets.get(centre) is some(counted) and counted.has(offset)
 }
 
 spec fn Tally.is_on_both_sides(self, centre: Centre) -> Bool {
@@ -28,13 +28,6 @@ spec fn Tally.lists(self, family: Family) -> Bool {
 
 spec fn Centre.is_before(self, other: Centre) -> Bool {
   @fault < other.fault or (@fault == other.fault and @harmonic < other.harmonic)
-}
-
-// Whether an entry that has these matches shows the sideband.
-pub spec fn shows(matches: [Match], centre: Centre, offset: Int) -> Bool {
-  offset != 0 and any found in matches {
-    found.position == centre.fault and found.harmonic == centre.harmonic and found.offset == offset
-  }
 }
 
 // Whether a peak that has these matches shows the sideband, and is nearer to it than to its centre.
@@ -55,15 +48,16 @@ pub fn Tally.new() -> Tally {
   Tally { offsets: Map() }
 }
 
-pub fn Tally.add(edit self, matches: [Match]) {
+pub fn Tally.add(edit self, peak: Fraction, matches: [Match]) {
   claim every centre: Centre {
     every offset: Int {
-      @has(centre, offset) == ((old self).has(centre, offset) or shows(matches, centre, offset))
+      @has(centre, offset)
+        == ((old self).has(centre, offset) or counts(peak, matches, centre, offset))
     }
   }
 
   for found in matches {
-    if found.offset == 0 { continue }
+    if not found.is_nearer_than_centre(peak) { continue }
     centre = Centre { fault: found.position, harmonic: found.harmonic }
     @offsets.get_or_insert(centre, Set()).add(found.offset)
   }

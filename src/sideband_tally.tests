@@ -1,10 +1,11 @@
 import ./fraction { Fraction }
-import ./signals { Part, Signal }
+import ./signals { Part, Sidebands, Signal }
 
 const signal = Signal {
   part: Part { kind: :gear, name: "a" },
   cause: "fault",
   hertz: Fraction.whole(1),
+  sidebands: Sidebands { cause: "centre", centre: Fraction.whole(100), spacing: Fraction.whole(1) },
 }
 
 type Few = Int where 1 <= it <= 3
@@ -14,7 +15,8 @@ data Row { fault: Few, harmonic: Few, offset: Offset }
 fn families_in(rows: [Row]) -> List<Family> {
   var tally = Tally.new()
   for Row { fault, harmonic, offset } in rows {
-    tally.add([Match { signal, position: fault, harmonic, offset }])
+    peak = Fraction.whole(100 * harmonic + offset)
+    tally.add(peak, [Match { signal, position: fault, harmonic, offset }])
   }
 
   tally.on_both_sides()
