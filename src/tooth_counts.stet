@@ -1,6 +1,7 @@
 // Finds the planetary tooth counts that look mistyped.
-import ./axes { are_in_order, can_share_axis, carrier_of, has_right_frame }
-import ./train { Gear, Mesh, Shaft, Train, housing }
+import ./axes { are_in_order, has_right_frame }
+import ./contacts { Contact, circles, contacts_in }
+import ./train { Gear, Train }
 
 // Real gears have shifted profiles, so a ring may have this many teeth more or fewer.
 const allowance = 4
@@ -13,14 +14,6 @@ pub fn Stage.standard_ring_teeth(self) -> i128 {
   claim result == @sun.teeth + 2 * @planet.teeth
 
   i128(@sun.teeth) + 2 * i128(@planet.teeth)
-}
-
-// Whether `planet` orbits, and meshes with `central`, which shares its carrier's axis.
-spec fn circles(train: Train, planet: Gear, central: Gear) -> Bool {
-  carrier = carrier_of(train.shafts, planet.shaft)
-  carrier != housing
-    and can_share_axis(train.shafts, central.shaft, carrier)
-    and any mesh in train.meshes { mesh.joins(planet, central) }
 }
 
 spec fn is_doubtful(train: Train, stage: Stage) -> Bool {
@@ -81,31 +74,4 @@ fn doubtful_with(ring: Gear, planet: Gear, contacts: [Contact]) -> List<Stage> {
 fn Stage.is_far_out(self) -> Bool {
   gap = @ring.teeth - @standard_ring_teeth()
   gap < -allowance or gap > allowance
-}
-
-// A mesh between a gear that orbits and one on its carrier's axis.
-data Contact { planet: Gear, central: Gear }
-
-fn contacts_in(train: Train) -> List<Contact> {
-  proved require are_in_order(train.shafts),
-    every mesh in train.meshes { has_right_frame(train.shafts, mesh) }
-
-  claim every contact: Contact {
-    result.has(contact) == circles(train, contact.planet, contact.central)
-  }
-
-  train.meshes.filter_map(mesh => contact_of(train.shafts, mesh))
-}
-
-fn contact_of(shafts: [Shaft], mesh: Mesh) -> Contact? {
-  if mesh.frame == housing { return none }
-  is_carried = (
-    shafts[mesh.first.shaft].carrier == mesh.frame,
-    shafts[mesh.second.shaft].carrier == mesh.frame,
-  )
-  match is_carried {
-    (true, false) => Contact { planet: mesh.first, central: mesh.second }
-    (false, true) => Contact { planet: mesh.second, central: mesh.first }
-    else => none
-  }
 }
