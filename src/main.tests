@@ -434,6 +434,60 @@ test "a warning has the gears' own names, and comes last" with scenarios {
   })
 }
 
+test "a ring that isn't declared internal is warned of" with scenarios {
+  with_tool(() => {
+    write_file("t", differential.replace("teeth 99 internal", "teeth 99"))
+    expect run_command("ratios t") == printed("""
+      shaft    seen from          ratio    about
+      rotor    housing                1   1.0000
+      planets  housing     190819/40339   4.7304
+      planets  rotor       150480/40339   3.7304
+      annulus  housing       -1457/3103  -0.4695
+      lay      housing           -47/29  -1.6207
+      output   housing    -128759/21721  -5.9279
+
+      Check gear ring: it's too large for a second sun, so it may be internal.
+      """)
+  })
+}
+
+test "each sun with over 4 teeth more than another gets a line" with scenarios {
+  with_tool(() => {
+    write_file(
+      "t",
+      """
+        shaft arm
+        shaft planets on arm copies 2
+        shaft a
+        shaft b
+        shaft c
+        input arm
+        gear planet on planets teeth 20
+        gear fixed on housing teeth 20
+        gear ten-more on a teeth 30
+        gear four-more on b teeth 24
+        gear five-more on c teeth 25
+        mesh planet five-more
+        mesh four-more planet
+        mesh fixed planet
+        mesh planet ten-more
+        """,
+    )
+    expect run_command("ratios t") == printed("""
+      shaft    seen from  ratio   about
+      arm      housing        1  1.0000
+      planets  housing        2  2.0000
+      planets  arm            1  1.0000
+      a        housing      1/3  0.3333
+      b        housing      1/6  0.1667
+      c        housing      1/5  0.2000
+
+      Check gear ten-more: it's too large for a second sun, so it may be internal.
+      Check gear five-more: it's too large for a second sun, so it may be internal.
+      """)
+  })
+}
+
 // At 600 rpm, the bearing's outer race is at 70 Hz and its inner race at 90 Hz.
 const motor = "shaft motor\ninput motor\nbearing drive-end on motor {sizes}\n"
 
