@@ -31,7 +31,7 @@ seen = Counter()
 
 class Train:
     def __init__(self):
-        self.carriers, self.copies = {}, {}
+        self.carriers, self.copies, self.gear_of_line = {}, {}, {}
         self.meshes, self.bearings, self.lines = [], [], []
         self.centered = []  # A planet and a gear on its carrier's axis, for each such mesh.
         self.input = None
@@ -46,10 +46,17 @@ class Train:
         self.lines.append(f"input {shaft}")
 
     def add_gear(self, gear):
-        self.lines.append(
-            f"gear {gear.name} on {gear.shaft} teeth {gear.teeth}" + " internal" * gear.is_internal
-        )
+        """Declares it anywhere after its shaft, so that gears aren't in their meshes' order."""
+        line = f"gear {gear.name} on {gear.shaft} teeth {gear.teeth}"
+        line += " internal" * gear.is_internal
+        shaft = f"shaft {gear.shaft} "
+        first = next((at + 1 for at, each in enumerate(self.lines) if each.startswith(shaft)), 0)
+        self.lines.insert(random.randint(first, len(self.lines)), line)
+        self.gear_of_line[line] = gear
         return gear
+
+    def gears(self):
+        return [self.gear_of_line[line] for line in self.lines if line in self.gear_of_line]
 
     def add_mesh(self, a, b, frame):
         first, second = random.sample([a, b], 2)
@@ -135,10 +142,11 @@ def mesh_with_something(train, shaft):
 
 
 def add_ring_or_sun(train, planet):
-    """Adds one on a shaft of its own. Any two of them are 4 or 5 teeth out."""
+    """Adds one on a shaft of its own. Many pairs of them are 4 or 5 teeth out."""
     name, is_internal = f"c{len(train.meshes)}", random.random() < 0.5
     train.add_shaft(name, train.carriers[train.carriers[planet.shaft]])
-    teeth = random.choice([16, 25]) + 2 * planet.teeth if is_internal else random.choice([20, 21])
+    teeth = random.choice([16, 25] if is_internal else [20, 21, 25])
+    teeth += 2 * planet.teeth * is_internal
     train.add_centered_mesh(planet, train.add_gear(Gear(name, name, teeth, is_internal, 1)))
 
 
@@ -295,18 +303,33 @@ def sidebands_of(train, signals):
     return {fault: each for fault, each in found.items() if each[1] and each[2]}
 
 
-def warnings(train):
-    """The lines that follow each report."""
-    lines = []
+def tooth_count_warnings(train):
     for (planet, ring), (other, sun) in itertools.product(train.centered, repeat=2):
         if planet == other and ring.is_internal and not sun.is_internal:
             total = sun.teeth + 2 * planet.teeth
             seen[f"a ring that's {ring.teeth - total} teeth out"] += 1
             if abs(ring.teeth - total) > 4:
                 but = f"but {sun.name} + 2 x {planet.name} is {total}"
-                lines.append([f"Check the tooth counts: {ring.name} has {ring.teeth}, {but}."])
+                yield f"Check the tooth counts: {ring.name} has {ring.teeth}, {but}."
+
+
+def large_sun_warnings(train):
+    suns = [(planet, sun) for planet, sun in train.centered if not sun.is_internal]
+    for gear in train.gears():
+        gaps = [gear.teeth - other.teeth for planet, other in suns if (planet, gear) in suns]
+        seen[f"a sun that's {max(gaps, default=0)} teeth larger"] += 1
+        if any(gap > 4 for gap in gaps):
+            yield f"Check gear {gear.name}: it's too large for a second sun, so it may be internal."
+
+
+def warnings(train):
+    """The lines that follow each report."""
+    lines = [
+        *tooth_count_warnings(train),
+        *large_sun_warnings(train),
+    ]
     seen["several warnings"] += len(lines) > 1
-    return [[""], *lines] if lines else []
+    return [[line] for line in ["", *lines]] if lines else []
 
 
 def fixed(number, places=4):
@@ -543,6 +566,7 @@ CASES = [
     "races that turn opposite ways",
     "an old frequency whose exact one is 0",
     *(f"a ring that's {gap} teeth out" for gap in [-5, -4, 4, 5]),
+    *(f"a sun that's {gap} teeth larger" for gap in [4, 5]),
     "several warnings",
     "three parts fit",
     "identified",
