@@ -7,7 +7,7 @@
 4. Every part that fits a peak within my tolerance, harmonics and sidebands is named, and no other. Asking for more sidebands never drops a part.
 5. A peak is reported as changed exactly when the two methods blame different parts, and as ambiguous exactly when a method blames several.
 6. Both methods use the old module's bearing formulas, so only the speed ratios can make them disagree about a bearing whose races are on the old layout's shafts or the housing, sidebands included.
-7. I'm warned of exactly the planetary tooth counts that are more than 4 out, and a warning never changes a speed, a label or the exit code.
+7. I get exactly the warnings that README.md's rules for slips and the check of tooth counts call for, and a warning never changes a speed, a label or the exit code.
 8. The table of sidebands lists exactly the shown sidebands that count, for each fault and h that has one on both sides, whatever order my peaks are in.
 9. In every report, each method that covers the shaft that I name with `--at` has it turning in the housing at exactly the speed that I gave.
 10. With `--at`, the exact method's frequencies are just those that I'd get by giving the input's exact speed.
@@ -21,7 +21,7 @@
 - A train that's refused exits with 1, whatever `--at` names.
 - A train that can't be built is solved as declared, even if a gear both meshes with a carrier's rim and is its sun.
 - Each gear on an orbiting shaft is checked against each pair of a ring (internal) and a sun (external) that mesh with that same gear and share its carrier's axis. A pair gets a warning if the ring's teeth differ from sun + 2 x planet by more than 4, either way.
-- The warnings follow any of the three reports on standard output, after one empty line. They're in the order of the ring's mesh line, and then the sun's.
+- The warnings follow any of the three reports on standard output, after one empty line. Those on tooth counts are in the order of the ring's mesh line, and then the sun's.
 - Only `copies` counts planets together. With three separate planet shafts, the example's sun has a tooth fault against each at 1.41 Hz, so its peak at 4.24 Hz is unidentified without `--harmonics 3`.
 - The parts are shafts, gears, meshes and bearings. So some peaks are always ambiguous: a gear on a fixed axis has its tooth fault at its shaft's speed, and a planet's two meshes share a frequency.
 - A gear that's in no mesh has no frequency.

@@ -92,6 +92,13 @@ A planetary stage's ring should have about as many teeth as its sun and two plan
 
 This one rule can't catch every slip. It needs a ring and a sun that mesh with the same orbiting gear, and share its carrier's axis. So it misses a slip in stepped planets, in planets that mesh with each other, or in parallel stages.
 
+### Other slips
+A train with one of these slips is also solved as declared. Their warnings follow any on tooth counts, after the same empty line, and in the order below. Within each kind, a part gets one line at most, in the order that the parts were declared. Rings and suns are as above. These rules are simple, so a train with no warning can still be wrong.
+
+**A ring without `internal`.** A sun gets a warning if it has over 4 teeth more than another sun of the same orbiting gear. That misses a ring whose planets are stepped, on fixed axes or have no sun, and an internal gear in a parallel stage.
+
+    Check gear ring: it's too large for a second sun, so it may be internal.
+
 ## What's proved
 These hold for every input, whenever the program gives an answer. The proofs begin once the files and options have been parsed, and take the C module's answers as given. They cover which parts `label` names, and its verdicts. Parsing, the C module, the `ratios` and `frequencies` reports, the printed numbers, lining up columns and the wording of messages are only tested, as the next section says.
 

@@ -7,8 +7,8 @@ import ./matching { Criteria, Harmonic, Match }
 import ./measurements { Peak }
 import ./sideband_tally { Centre, Family, Tally, counts }
 import ./signals { Signal }
+import ./slips { Slip, slips_in }
 import ./speeds { Reading }
-import ./tooth_counts { Stage, doubtful_stages }
 import ./train { housing }
 
 const places = 4
@@ -16,25 +16,31 @@ const no_old_method = "The train has no old-layout line, so only the exact metho
 
 // What follows any of the reports.
 pub fn warnings(gearbox: Gearbox) -> Text {
-  // There's an empty line and then a line for each doubtful stage, or else nothing at all.
-  claim last doubtful_stages(declared) returned stages
+  // There's an empty line and then a line for each slip, or else nothing at all.
+  claim last slips_in(declared) returned slips
     and identical(declared, gearbox.train)
-    and if stages.size == 0 {
+    and if slips.size == 0 {
       result == ""
     } else {
-      result.bytes == ['\n'] + stages.flat_map(stage => warning(stage).bytes)
+      result.bytes == ['\n'] + slips.flat_map(slip => warning(slip).bytes)
     }
 
-  stages = doubtful_stages(gearbox.train)
-  if stages.is_empty() { return "" }
+  slips = slips_in(gearbox.train)
+  if slips.is_empty() { return "" }
   var output = "\n"
-  for stage in stages { output.add(warning(stage)) }
+  for slip in slips { output.add(warning(slip)) }
   output
 }
 
-fn warning(stage: Stage) -> Text {
-  sum = "{stage.sun.name} + 2 x {stage.planet.name} is {stage.standard_ring_teeth()}"
-  "Check the tooth counts: {stage.ring.name} has {stage.ring.teeth}, but {sum}.\n"
+fn warning(slip: Slip) -> Text {
+  match slip {
+    :tooth_counts(stage) => {
+      sum = "{stage.sun.name} + 2 x {stage.planet.name} is {stage.standard_ring_teeth()}"
+      "Check the tooth counts: {stage.ring.name} has {stage.ring.teeth}, but {sum}.\n"
+    }
+    :large_sun(gear) =>
+      "Check gear {gear.name}: it's too large for a second sun, so it may be internal.\n"
+  }
 }
 
 pub fn ratios(gearbox: Gearbox) -> Text {

@@ -151,7 +151,8 @@ test "the solver agrees with determinants" (contacts: Contacts) {
   })
 
   shafts = List.filled(4, Shaft { name: "s", carrier: housing, copies: 1 })
-  generated = Train { shafts, input: 1, meshes }
+  gears = meshes.flat_map(mesh => [mesh.first, mesh.second])
+  generated = Train { shafts, input: 1, gears, meshes }
 
   rows = contacts.map(contact => contact.equation())
   var with_input_held = copy rows

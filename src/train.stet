@@ -36,6 +36,7 @@ pub data OldLayout {
 pub data Train {
   shafts: List<Shaft>,
   input: ShaftId,
+  gears: List<Gear>,
   meshes: List<Mesh>,
   bearings: List<Bearing> = [],
   old_layout: OldLayout? = none,

@@ -40,6 +40,7 @@ pub fn parse(text: Str) -> Train {
   Train {
     shafts: draft.shafts,
     input,
+    gears: draft.gears,
     meshes: draft.meshes,
     bearings: draft.bearings,
     old_layout: draft.old_layout,

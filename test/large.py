@@ -59,11 +59,16 @@ for i in range(RINGS):
         declarations += [f"gear {name} on {shaft} teeth {teeth}", f"mesh p {name}"]
 Path("crowded").write_text("\n".join(declarations))
 listed = run("ratios", "crowded")
-assert listed[listed.index("") + 1 :] == [
+warnings = [
     f"Check the tooth counts: r{i} has {1000 + i}, but s{j} + 2 x p is {80 + j}."
     for i in range(RINGS)
     for j in range(RINGS)
 ]
+warnings += [
+    f"Check gear s{i}: it's too large for a second sun, so it may be internal."
+    for i in range(5, RINGS)
+]
+assert listed[listed.index("") + 1 :] == warnings
 
 Path("peaks").write_text("".join(f"{i}e-2\n" for i in range(1, PEAKS + 1)))
 turbine = Path(__file__).parent.parent / "examples" / "turbine.train"

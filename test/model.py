@@ -145,7 +145,7 @@ def add_ring_or_sun(train, planet):
     """Adds one on a shaft of its own. Many pairs of them are 4 or 5 teeth out."""
     name, is_internal = f"c{len(train.meshes)}", random.random() < 0.5
     train.add_shaft(name, train.carriers[train.carriers[planet.shaft]])
-    teeth = random.choice([16, 25] if is_internal else [20, 21, 25])
+    teeth = random.choice([16, 25] if is_internal else [20, 21, 24, 25])
     teeth += 2 * planet.teeth * is_internal
     train.add_centered_mesh(planet, train.add_gear(Gear(name, name, teeth, is_internal, 1)))
 
@@ -594,4 +594,4 @@ CASES = [
     "--at a shaft whose ratio is rounded",
     "--at a shaft outside the old layout",
 ]
-assert all(seen[case] >= 20 for case in CASES), seen
+assert all(seen[case] >= 20 for case in CASES), {case: seen[case] for case in CASES}

@@ -1,0 +1,61 @@
+// Finds what looks like a slip in a train's declaration. The train is still solved as declared.
+import ./axes { are_in_order, has_right_frame }
+import ./contacts { Contact, circles, contacts_in }
+import ./tooth_counts { Stage, doubtful_stages }
+import ./train { Gear, Train }
+
+// Real gears have shifted profiles, so two suns of one planet may differ by this many teeth.
+const sun_allowance = 4
+
+pub type Slip = tooth_counts(Stage) | large_sun(Gear)
+
+pub fn slips_in(train: Train) -> List<Slip> {
+  proved require are_in_order(train.shafts),
+    every mesh in train.meshes { has_right_frame(train.shafts, mesh) }
+
+  // The tooth counts come first. Each other kind has just the parts that its rule picks out, once
+  // each and in the order that they were declared.
+  claim result
+    == doubtful_stages(train).map(stage => Slip.tooth_counts(stage))
+      + train.gears.filter(gear => is_large_sun(train, gear)).map(gear => Slip.large_sun(gear))
+
+  doubtful_stages(train).map(stage => Slip.tooth_counts(stage))
+    + large_suns(train).map(gear => Slip.large_sun(gear))
+}
+
+spec fn is_sun(train: Train, gear: Gear, planet: Gear) -> Bool {
+  not gear.is_internal and circles(train, planet, gear)
+}
+
+spec fn is_large_sun(train: Train, gear: Gear) -> Bool {
+  any planet: Gear {
+    is_sun(train, gear, planet) and any other: Gear {
+      is_sun(train, other, planet) and gear.teeth > other.teeth + 4
+    }
+  }
+}
+
+fn large_suns(train: Train) -> List<Gear> {
+  proved require are_in_order(train.shafts),
+    every mesh in train.meshes { has_right_frame(train.shafts, mesh) }
+
+  claim result == train.gears.filter(gear => is_large_sun(train, gear))
+
+  suns = contacts_in(train).filter(contact => not contact.central.is_internal)
+  large = suns.filter(own => suns.any(other => {
+    own.central.teeth - other.central.teeth > sun_allowance and other.planet == own.planet
+  }))
+
+  prove every planet: Gear {
+    every central: Gear {
+      suns.has(Contact { planet, central }) == is_sun(train, central, planet)
+    }
+  }
+
+  prove every contact in large { is_large_sun(train, contact.central) }
+  prove every gear in train.gears {
+    is_large_sun(train, gear) == large.any(contact => contact.central == gear)
+  }
+
+  train.gears.filter(gear => large.any(contact => contact.central == gear))
+}

@@ -1,0 +1,48 @@
+import ./train_file
+
+// The kind of each slip, and its part.
+fn suspected(text: Str) -> List<Text> {
+  slips_in(train_file.parse(text)).map(slip => match slip {
+    :tooth_counts(stage) => "counts {stage.sun.name}"
+    :large_sun(gear) => "large {gear.name}"
+  })
+}
+
+fn two_suns(first: Int, second: Int) -> Text {
+  """
+    shaft arm
+    shaft planets on arm copies 3
+    shaft out
+    input arm
+    gear planet on planets teeth 39
+    gear first on housing teeth {first}
+    gear second on out teeth {second}
+    mesh planet second
+    mesh first planet
+    """
+}
+
+test "a sun may have 4 teeth more than another, and no more" {
+  expect suspected(two_suns(20, each(16..=24))) == []
+  expect suspected(two_suns(20, 15)) == ["large first"]
+  expect suspected(two_suns(20, each(25, Int.max_value()))) == ["large second"]
+}
+
+test "a sun that's too large beside several planets is listed once" {
+  expect suspected("""
+    {two_suns(20, 30)}
+    gear step on planets teeth 39
+    mesh step first
+    mesh step second
+    """)
+    == ["large second"]
+}
+
+test "the suns of stepped planets aren't compared, and nor are gears that aren't suns" {
+  (usual, changed) = each(
+    ("mesh planet second", "gear step on planets teeth 29\nmesh step second"),
+    (" on arm copies", " copies"),
+    ("shaft out", "shaft out on arm"),
+  )
+  expect suspected(two_suns(20, 30).replace(usual, changed)) == []
+}
