@@ -488,6 +488,26 @@ test "each sun with over 4 teeth more than another gets a line" with scenarios {
   })
 }
 
+test "a gear that's left out of its mesh is warned of" with scenarios {
+  with_tool(() => {
+    write_file(
+      "t",
+      turbine.replace("mesh low-gear", "mesh planet").replace("old-layout", "# old-layout"),
+    )
+    expect run_command("ratios t") == printed("""
+      shaft    seen from    ratio     about
+      rotor    housing          1    1.0000
+      planets  housing     -20/13   -1.5385
+      planets  rotor       -33/13   -2.5385
+      low      housing       40/7    5.7143
+      middle   housing     122/23    5.3043
+      high     housing    -488/23  -21.2174
+
+      Check gear low-gear: it's in no mesh.
+      """)
+  })
+}
+
 // At 600 rpm, the bearing's outer race is at 70 Hz and its inner race at 90 Hz.
 const motor = "shaft motor\ninput motor\nbearing drive-end on motor {sizes}\n"
 
