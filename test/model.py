@@ -58,6 +58,11 @@ class Train:
     def gears(self):
         return [self.gear_of_line[line] for line in self.lines if line in self.gear_of_line]
 
+    def add_spare_gears(self):
+        for at in range(random.choice([0, 0, 0, 1, 3])):
+            shaft, is_internal = random.choice([HOUSING, *self.carriers]), random.random() < 0.3
+            self.add_gear(Gear(f"spare{at}", shaft, random.randint(9, 99), is_internal, 1))
+
     def add_mesh(self, a, b, frame):
         first, second = random.sample([a, b], 2)
         self.meshes.append(Mesh(first, second, frame))
@@ -165,6 +170,7 @@ def any_train():
     planets = [gear for gear in gears if train.carriers[gear.shaft] != HOUSING]
     for _ in range(random.choice([0, 3, 7]) if planets else 0):
         add_ring_or_sun(train, random.choice(planets))
+    train.add_spare_gears()
     for _ in range(random.randint(0, 3)):
         train.add_bearing()
     return train
@@ -205,6 +211,7 @@ def any_turbine():
     if random.random() < 0.5:
         train.add_shaft("pump", copies=2)
         train.add_mesh(middle, gear("pump", "pump", 2), HOUSING)
+    train.add_spare_gears()
     for _ in range(random.randint(0, 5)):
         train.add_bearing()
     train.add_bearing(random.sample([HOUSING, *train.carriers], 2))
@@ -322,11 +329,19 @@ def large_sun_warnings(train):
             yield f"Check gear {gear.name}: it's too large for a second sun, so it may be internal."
 
 
+def unmeshed_warnings(train):
+    for gear in train.gears():
+        if not any(gear in (first, second) for first, second, _ in train.meshes):
+            seen["a gear in no mesh"] += 1
+            yield f"Check gear {gear.name}: it's in no mesh."
+
+
 def warnings(train):
     """The lines that follow each report."""
     lines = [
         *tooth_count_warnings(train),
         *large_sun_warnings(train),
+        *unmeshed_warnings(train),
     ]
     seen["several warnings"] += len(lines) > 1
     return [[line] for line in ["", *lines]] if lines else []
@@ -567,6 +582,7 @@ CASES = [
     "an old frequency whose exact one is 0",
     *(f"a ring that's {gap} teeth out" for gap in [-5, -4, 4, 5]),
     *(f"a sun that's {gap} teeth larger" for gap in [4, 5]),
+    "a gear in no mesh",
     "several warnings",
     "three parts fit",
     "identified",
