@@ -99,6 +99,10 @@ A train with one of these slips is also solved as declared. Their warnings follo
 
     Check gear ring: it's too large for a second sun, so it may be internal.
 
+**A mesh with the wrong gear.** A gear gets a warning if it's in no mesh. That misses the slip if the right gear is also in another mesh, or if two gears were swapped.
+
+    Check gear low-gear: it's in no mesh.
+
 ## What's proved
 These hold for every input, whenever the program gives an answer. The proofs begin once the files and options have been parsed, and take the C module's answers as given. They cover which parts `label` names, and its verdicts. Parsing, the C module, the `ratios` and `frequencies` reports, the printed numbers, lining up columns and the wording of messages are only tested, as the next section says.
 

@@ -40,6 +40,7 @@ fn warning(slip: Slip) -> Text {
     }
     :large_sun(gear) =>
       "Check gear {gear.name}: it's too large for a second sun, so it may be internal.\n"
+    :unmeshed(gear) => "Check gear {gear.name}: it's in no mesh.\n"
   }
 }
 

@@ -7,7 +7,7 @@ import ./train { Gear, Train }
 // Real gears have shifted profiles, so two suns of one planet may differ by this many teeth.
 const sun_allowance = 4
 
-pub type Slip = tooth_counts(Stage) | large_sun(Gear)
+pub type Slip = tooth_counts(Stage) | large_sun(Gear) | unmeshed(Gear)
 
 pub fn slips_in(train: Train) -> List<Slip> {
   proved require are_in_order(train.shafts),
@@ -18,9 +18,11 @@ pub fn slips_in(train: Train) -> List<Slip> {
   claim result
     == doubtful_stages(train).map(stage => Slip.tooth_counts(stage))
       + train.gears.filter(gear => is_large_sun(train, gear)).map(gear => Slip.large_sun(gear))
+      + train.gears.filter(gear => is_unmeshed(train, gear)).map(gear => Slip.unmeshed(gear))
 
   doubtful_stages(train).map(stage => Slip.tooth_counts(stage))
     + large_suns(train).map(gear => Slip.large_sun(gear))
+    + unmeshed_gears(train).map(gear => Slip.unmeshed(gear))
 }
 
 spec fn is_sun(train: Train, gear: Gear, planet: Gear) -> Bool {
@@ -58,4 +60,26 @@ fn large_suns(train: Train) -> List<Gear> {
   }
 
   train.gears.filter(gear => large.any(contact => contact.central == gear))
+}
+
+spec fn is_unmeshed(train: Train, gear: Gear) -> Bool {
+  every mesh in train.meshes { mesh.first != gear and mesh.second != gear }
+}
+
+fn unmeshed_gears(train: Train) -> List<Gear> {
+  claim result == train.gears.filter(gear => is_unmeshed(train, gear))
+
+  var meshed = Set<Gear>()
+  for at, mesh in train.meshes {
+    invariant every gear: Gear {
+      meshed.has(gear)
+        == any done in train.meshes[..at] { done.first == gear or done.second == gear }
+    }
+
+    meshed.add(mesh.first)
+    meshed.add(mesh.second)
+  }
+
+  prove every gear in train.gears { is_unmeshed(train, gear) == not meshed.has(gear) }
+  train.gears.filter(gear => not meshed.has(gear))
 }

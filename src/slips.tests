@@ -5,6 +5,7 @@ fn suspected(text: Str) -> List<Text> {
   slips_in(train_file.parse(text)).map(slip => match slip {
     :tooth_counts(stage) => "counts {stage.sun.name}"
     :large_sun(gear) => "large {gear.name}"
+    :unmeshed(gear) => "unmeshed {gear.name}"
   })
 }
 
@@ -45,4 +46,8 @@ test "the suns of stepped planets aren't compared, and nor are gears that aren't
     ("shaft out", "shaft out on arm"),
   )
   expect suspected(two_suns(20, 30).replace(usual, changed)) == []
+}
+
+test "a gear is in no mesh even if one just like it is" {
+  expect suspected("{two_suns(20, 21)}\ngear twin on out teeth 21") == ["unmeshed twin"]
 }

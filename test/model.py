@@ -168,7 +168,7 @@ def any_train():
     # Most trains get one mesh for each shaft but the input, and the rest one more or one fewer.
     gears = [mesh_with_something(train, each) for each in shafts[random.choice([0, 1, 1, 1, 2]) :]]
     planets = [gear for gear in gears if train.carriers[gear.shaft] != HOUSING]
-    for _ in range(random.choice([0, 3, 7]) if planets else 0):
+    for _ in range(random.choice([0, 3, 7, 12]) if planets else 0):
         add_ring_or_sun(train, random.choice(planets))
     train.add_spare_gears()
     for _ in range(random.randint(0, 3)):
