@@ -508,6 +508,26 @@ test "a gear that's left out of its mesh is warned of" with scenarios {
   })
 }
 
+test "planets without copies are warned of" with scenarios {
+  with_tool(() => {
+    write_file("t", turbine.replace(" copies 3", each("", " copies 1")))
+    command = "label t - --rpm 18 --tolerance 0.25%"
+    expect run_command(command, input: "4.24\n0.9\n") == printed("""
+      4.24 Hz: unidentified
+        old    nothing fits
+        exact  nothing fits
+
+      0.9 Hz: unidentified
+        old    nothing fits
+        exact  nothing fits
+
+      2 peaks: 0 changed, 0 ambiguous, 2 unidentified
+
+      Check shaft planets: without copies, only one planet is counted.
+      """)
+  })
+}
+
 // At 600 rpm, the bearing's outer race is at 70 Hz and its inner race at 90 Hz.
 const motor = "shaft motor\ninput motor\nbearing drive-end on motor {sizes}\n"
 
