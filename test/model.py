@@ -336,12 +336,22 @@ def unmeshed_warnings(train):
             yield f"Check gear {gear.name}: it's in no mesh."
 
 
+def lone_planet_warnings(train):
+    with_ring = {planet for planet, central in train.centered if central.is_internal}
+    with_sun = {planet for planet, central in train.centered if not central.is_internal}
+    for shaft, copies in train.copies.items():
+        if copies == 1 and any(planet.shaft == shaft for planet in with_ring & with_sun):
+            seen["a lone planet"] += 1
+            yield f"Check shaft {shaft}: without copies, only one planet is counted."
+
+
 def warnings(train):
     """The lines that follow each report."""
     lines = [
         *tooth_count_warnings(train),
         *large_sun_warnings(train),
         *unmeshed_warnings(train),
+        *lone_planet_warnings(train),
     ]
     seen["several warnings"] += len(lines) > 1
     return [[line] for line in ["", *lines]] if lines else []
@@ -583,6 +593,7 @@ CASES = [
     *(f"a ring that's {gap} teeth out" for gap in [-5, -4, 4, 5]),
     *(f"a sun that's {gap} teeth larger" for gap in [4, 5]),
     "a gear in no mesh",
+    "a lone planet",
     "several warnings",
     "three parts fit",
     "identified",
