@@ -103,6 +103,10 @@ A train with one of these slips is also solved as declared. Their warnings follo
 
     Check gear low-gear: it's in no mesh.
 
+**Planets without `copies`.** An orbiting shaft gets a warning if it has just one copy, even by `copies 1`, and one of its gears meshes with both a ring and a sun. So planets that are declared as separate shafts each get one. That misses a wrong number above 1, stepped planets, pairs in which one planet meshes with the ring and the other with the sun, and planets on fixed axes.
+
+    Check shaft planets: without copies, only one planet is counted.
+
 ## What's proved
 These hold for every input, whenever the program gives an answer. The proofs begin once the files and options have been parsed, and take the C module's answers as given. They cover which parts `label` names, and its verdicts. Parsing, the C module, the `ratios` and `frequencies` reports, the printed numbers, lining up columns and the wording of messages are only tested, as the next section says.
 

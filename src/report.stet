@@ -41,6 +41,7 @@ fn warning(slip: Slip) -> Text {
     :large_sun(gear) =>
       "Check gear {gear.name}: it's too large for a second sun, so it may be internal.\n"
     :unmeshed(gear) => "Check gear {gear.name}: it's in no mesh.\n"
+    :lone_planet(shaft) => "Check shaft {shaft.name}: without copies, only one planet is counted.\n"
   }
 }
 

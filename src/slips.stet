@@ -2,12 +2,12 @@
 import ./axes { are_in_order, has_right_frame }
 import ./contacts { Contact, circles, contacts_in }
 import ./tooth_counts { Stage, doubtful_stages }
-import ./train { Gear, Train }
+import ./train { Gear, Shaft, Train }
 
 // Real gears have shifted profiles, so two suns of one planet may differ by this many teeth.
 const sun_allowance = 4
 
-pub type Slip = tooth_counts(Stage) | large_sun(Gear) | unmeshed(Gear)
+pub type Slip = tooth_counts(Stage) | large_sun(Gear) | unmeshed(Gear) | lone_planet(Shaft)
 
 pub fn slips_in(train: Train) -> List<Slip> {
   proved require are_in_order(train.shafts),
@@ -19,10 +19,14 @@ pub fn slips_in(train: Train) -> List<Slip> {
     == doubtful_stages(train).map(stage => Slip.tooth_counts(stage))
       + train.gears.filter(gear => is_large_sun(train, gear)).map(gear => Slip.large_sun(gear))
       + train.gears.filter(gear => is_unmeshed(train, gear)).map(gear => Slip.unmeshed(gear))
+      + range_list(0, train.shafts.size)
+        .filter(id => is_lone_planet(train, id))
+        .map(id => Slip.lone_planet(train.shafts[id]))
 
   doubtful_stages(train).map(stage => Slip.tooth_counts(stage))
     + large_suns(train).map(gear => Slip.large_sun(gear))
     + unmeshed_gears(train).map(gear => Slip.unmeshed(gear))
+    + lone_planets(train).map(id => Slip.lone_planet(train.shafts[id]))
 }
 
 spec fn is_sun(train: Train, gear: Gear, planet: Gear) -> Bool {
@@ -82,4 +86,47 @@ fn unmeshed_gears(train: Train) -> List<Gear> {
 
   prove every gear in train.gears { is_unmeshed(train, gear) == not meshed.has(gear) }
   train.gears.filter(gear => not meshed.has(gear))
+}
+
+spec fn is_lone_planet(train: Train, shaft: Int) -> Bool {
+  train.shafts.get(shaft)?.copies == 1 and any planet: Gear {
+    planet.shaft == shaft
+      and (any ring: Gear { ring.is_internal and circles(train, planet, ring) })
+      and any sun: Gear { is_sun(train, sun, planet) }
+  }
+}
+
+fn lone_planets(train: Train) -> List<Int> {
+  proved require are_in_order(train.shafts),
+    every mesh in train.meshes { has_right_frame(train.shafts, mesh) }
+
+  claim result == range_list(0, train.shafts.size).filter(id => is_lone_planet(train, id))
+
+  contacts = contacts_in(train)
+  between = contacts.filter(
+    outer => outer.central.is_internal and contacts.any(inner => {
+      not inner.central.is_internal and inner.planet == outer.planet
+    })
+  )
+  prove every contact in between {
+    circles(train, contact.planet, contact.central)
+      and any sun: Gear { is_sun(train, sun, contact.planet) }
+  }
+
+  prove every planet: Gear {
+    every central: Gear {
+      contacts.has(Contact { planet, central }) == circles(train, planet, central)
+    }
+  }
+
+  prove every id in 0..train.shafts.size {
+    is_lone_planet(train, id)
+      == (train.shafts[id].copies == 1 and between.any(contact => contact.planet.shaft == id))
+  }
+
+  ids = List.filled_by(train.shafts.size, id => id)
+  prove ids == range_list(0, train.shafts.size)
+  ids.filter(
+    id => train.shafts[id].copies == 1 and between.any(contact => contact.planet.shaft == id)
+  )
 }

@@ -6,6 +6,7 @@ fn suspected(text: Str) -> List<Text> {
     :tooth_counts(stage) => "counts {stage.sun.name}"
     :large_sun(gear) => "large {gear.name}"
     :unmeshed(gear) => "unmeshed {gear.name}"
+    :lone_planet(shaft) => "lone {shaft.name}"
   })
 }
 
@@ -50,4 +51,25 @@ test "the suns of stepped planets aren't compared, and nor are gears that aren't
 
 test "a gear is in no mesh even if one just like it is" {
   expect suspected("{two_suns(20, 21)}\ngear twin on out teeth 21") == ["unmeshed twin"]
+}
+
+const stepped = """
+  shaft arm
+  shaft planet on arm
+  shaft out
+  input arm
+  gear ring on housing teeth 99 internal
+  gear sun on out teeth 21
+  gear small on planet teeth 39
+  gear large on planet teeth 40
+  mesh ring small
+  mesh large sun
+  """
+
+test "a lone planet is listed just if one of its gears has both a ring and a sun, and then once" {
+  expect suspected(stepped) == []
+
+  more = each("mesh small sun", "mesh ring large", "mesh small sun\nmesh ring large")
+  expect suspected("{stepped}\n{more}") == ["lone planet"]
+  expect suspected("{stepped}\n{more}".replace(" on arm", each("", " on arm copies 2"))) == []
 }

@@ -68,6 +68,7 @@ warnings += [
     f"Check gear s{i}: it's too large for a second sun, so it may be internal."
     for i in range(5, RINGS)
 ]
+warnings.append("Check shaft p: without copies, only one planet is counted.")
 assert listed[listed.index("") + 1 :] == warnings
 
 Path("peaks").write_text("".join(f"{i}e-2\n" for i in range(1, PEAKS + 1)))
