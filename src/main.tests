@@ -528,6 +528,83 @@ test "planets without copies are warned of" with scenarios {
   })
 }
 
+test "each bearing whose rollers don't fit gets a line" with scenarios {
+  with_tool(() => {
+    write_file(
+      "t",
+      """
+        shaft high
+        input high
+        bearing typo on high rollers 41 diameter 28 pitch 155 angle 0
+        bearing full on high rollers 17 diameter 28 pitch 155 angle 0
+        bearing over on high rollers 18 diameter 28 pitch 155 angle 0
+        """,
+    )
+    expect run_command("frequencies t --rpm 1500") == printed("""
+      part          cause              exact Hz
+      shaft high    rotation            25.0000
+      bearing typo  cage (FTF)          10.2419
+      bearing typo  roller (BSF)        66.9384
+      bearing typo  outer race (BPFO)  419.9194
+      bearing typo  inner race (BPFI)  605.0806
+      bearing full  cage (FTF)          10.2419
+      bearing full  roller (BSF)        66.9384
+      bearing full  outer race (BPFO)  174.1129
+      bearing full  inner race (BPFI)  250.8871
+      bearing over  cage (FTF)          10.2419
+      bearing over  roller (BSF)        66.9384
+      bearing over  outer race (BPFO)  184.3548
+      bearing over  inner race (BPFI)  265.6452
+
+      The train has no old-layout line, so only the exact method applies.
+
+      Check bearing typo: its rollers don't fit around it.
+      Check bearing over: its rollers don't fit around it.
+      """)
+  })
+}
+
+test "the warnings go by kind, after just one empty line" with scenarios {
+  with_tool(() => {
+    write_file(
+      "t",
+      """
+        shaft rotor
+        shaft planets on rotor copies 1
+        shaft low
+        shaft extra
+        input rotor
+        bearing main on rotor rollers 14 diameter 28 pitch 77.5 angle 0
+        gear spare on low teeth 50
+        gear brake on housing teeth 60
+        gear ring on housing teeth 99 internal
+        gear planet on planets teeth 39
+        gear sun on low teeth 12
+        gear second-ring on extra teeth 102
+        mesh ring planet
+        mesh planet sun
+        mesh second-ring planet
+        """,
+    )
+    expect run_command("ratios t") == printed("""
+      shaft    seen from   ratio    about
+      rotor    housing         1   1.0000
+      planets  housing    -20/13  -1.5385
+      planets  rotor      -33/13  -2.5385
+      low      housing      37/4   9.2500
+      extra    housing     67/34   1.9706
+
+      Check the tooth counts: ring has 99, but sun + 2 x planet is 90.
+      Check the tooth counts: ring has 99, but second-ring + 2 x planet is 180.
+      Check gear second-ring: it's too large for a second sun, so it may be internal.
+      Check gear spare: it's in no mesh.
+      Check gear brake: it's in no mesh.
+      Check shaft planets: without copies, only one planet is counted.
+      Check bearing main: its rollers don't fit around it.
+      """)
+  })
+}
+
 // At 600 rpm, the bearing's outer race is at 70 Hz and its inner race at 90 Hz.
 const motor = "shaft motor\ninput motor\nbearing drive-end on motor {sizes}\n"
 
