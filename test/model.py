@@ -34,6 +34,7 @@ class Train:
         self.carriers, self.copies, self.gear_of_line = {}, {}, {}
         self.meshes, self.bearings, self.lines = [], [], []
         self.centered = []  # A planet and a gear on its carrier's axis, for each such mesh.
+        self.excess_rollers = {}  # How many more each bearing has than would fit.
         self.input = None
         self.layout = None
 
@@ -83,6 +84,10 @@ class Train:
 
         name = f"s{len(self.bearings)}"  # A shaft may have the same name.
         rollers, diameter, pitch = (random.randint(*span) for span in [(5, 30), (8, 40), (90, 300)])
+        room = math.floor(math.pi * pitch / diameter)
+        if random.random() < 0.1:
+            rollers = room + random.choice([0, 1])
+        self.excess_rollers[name] = rollers - room
         angle = random.choice(list(COSINES))
         self.lines.append(
             f"bearing {name} on {place} rollers {rollers} diameter {diameter} pitch {pitch}"
@@ -345,6 +350,13 @@ def lone_planet_warnings(train):
             yield f"Check shaft {shaft}: without copies, only one planet is counted."
 
 
+def crowded_bearing_warnings(train):
+    for name, excess in train.excess_rollers.items():
+        seen[f"a bearing with {excess} rollers too many"] += 1
+        if excess > 0:
+            yield f"Check bearing {name}: its rollers don't fit around it."
+
+
 def warnings(train):
     """The lines that follow each report."""
     lines = [
@@ -352,6 +364,7 @@ def warnings(train):
         *large_sun_warnings(train),
         *unmeshed_warnings(train),
         *lone_planet_warnings(train),
+        *crowded_bearing_warnings(train),
     ]
     seen["several warnings"] += len(lines) > 1
     return [[line] for line in ["", *lines]] if lines else []
@@ -594,6 +607,7 @@ CASES = [
     *(f"a sun that's {gap} teeth larger" for gap in [4, 5]),
     "a gear in no mesh",
     "a lone planet",
+    *(f"a bearing with {excess} rollers too many" for excess in [0, 1]),
     "several warnings",
     "three parts fit",
     "identified",
