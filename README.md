@@ -107,6 +107,10 @@ A train with one of these slips is also solved as declared. Their warnings follo
 
     Check shaft planets: without copies, only one planet is counted.
 
+**Too many rollers.** A bearing gets a warning if rollers x diameter is more than pi x pitch, to a float's precision. That leaves no room for a cage, and misses too few rollers, any wrong size that still fits, and a bearing on the wrong shaft.
+
+    Check bearing high: its rollers don't fit around it.
+
 ## What's proved
 These hold for every input, whenever the program gives an answer. The proofs begin once the files and options have been parsed, and take the C module's answers as given. They cover which parts `label` names, and its verdicts. Parsing, the C module, the `ratios` and `frequencies` reports, the printed numbers, lining up columns and the wording of messages are only tested, as the next section says.
 

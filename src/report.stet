@@ -42,6 +42,7 @@ fn warning(slip: Slip) -> Text {
       "Check gear {gear.name}: it's too large for a second sun, so it may be internal.\n"
     :unmeshed(gear) => "Check gear {gear.name}: it's in no mesh.\n"
     :lone_planet(shaft) => "Check shaft {shaft.name}: without copies, only one planet is counted.\n"
+    :crowded(bearing) => "Check bearing {bearing.name}: its rollers don't fit around it.\n"
   }
 }
 

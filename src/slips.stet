@@ -1,13 +1,20 @@
 // Finds what looks like a slip in a train's declaration. The train is still solved as declared.
+import math { pi }
 import ./axes { are_in_order, has_right_frame }
 import ./contacts { Contact, circles, contacts_in }
+import ./old_module { Geometry }
 import ./tooth_counts { Stage, doubtful_stages }
-import ./train { Gear, Shaft, Train }
+import ./train { Bearing, Gear, Shaft, Train }
 
 // Real gears have shifted profiles, so two suns of one planet may differ by this many teeth.
 const sun_allowance = 4
 
-pub type Slip = tooth_counts(Stage) | large_sun(Gear) | unmeshed(Gear) | lone_planet(Shaft)
+pub type Slip =
+  | tooth_counts(Stage)
+  | large_sun(Gear)
+  | unmeshed(Gear)
+  | lone_planet(Shaft)
+  | crowded(Bearing)
 
 pub fn slips_in(train: Train) -> List<Slip> {
   proved require are_in_order(train.shafts),
@@ -22,11 +29,17 @@ pub fn slips_in(train: Train) -> List<Slip> {
       + range_list(0, train.shafts.size)
         .filter(id => is_lone_planet(train, id))
         .map(id => Slip.lone_planet(train.shafts[id]))
+      + train.bearings
+        .filter(bearing => is_crowded(bearing.geometry))
+        .map(bearing => Slip.crowded(bearing))
 
   doubtful_stages(train).map(stage => Slip.tooth_counts(stage))
     + large_suns(train).map(gear => Slip.large_sun(gear))
     + unmeshed_gears(train).map(gear => Slip.unmeshed(gear))
     + lone_planets(train).map(id => Slip.lone_planet(train.shafts[id]))
+    + train.bearings
+      .filter(bearing => is_crowded(bearing.geometry))
+      .map(bearing => Slip.crowded(bearing))
 }
 
 spec fn is_sun(train: Train, gear: Gear, planet: Gear) -> Bool {
@@ -129,4 +142,19 @@ fn lone_planets(train: Train) -> List<Int> {
   ids.filter(
     id => train.shafts[id].copies == 1 and between.any(contact => contact.planet.shaft == id)
   )
+}
+
+// Whether rollers x diameter is more than pi x pitch. Both of those products can overflow, but the
+// ratio of the diameters is always finite.
+fn is_crowded(geometry: Geometry) -> Bool {
+  spec needed = F64(geometry.rollers) * geometry.roller_diameter
+  claim if geometry.roller_diameter >= 1e-9 and geometry.pitch_diameter <= 1e9 {
+    if result {
+      needed > 3.141592653589 * geometry.pitch_diameter
+    } else {
+      needed < 3.141592653590 * geometry.pitch_diameter
+    }
+  }
+
+  F64(geometry.rollers) > pi * (geometry.pitch_diameter / geometry.roller_diameter)
 }

@@ -7,6 +7,7 @@ fn suspected(text: Str) -> List<Text> {
     :large_sun(gear) => "large {gear.name}"
     :unmeshed(gear) => "unmeshed {gear.name}"
     :lone_planet(shaft) => "lone {shaft.name}"
+    :crowded(bearing) => "crowded {bearing.name}"
   })
 }
 
@@ -72,4 +73,11 @@ test "a lone planet is listed just if one of its gears has both a ring and a sun
   more = each("mesh small sun", "mesh ring large", "mesh small sun\nmesh ring large")
   expect suspected("{stepped}\n{more}") == ["lone planet"]
   expect suspected("{stepped}\n{more}".replace(" on arm", each("", " on arm copies 2"))) == []
+}
+
+test "the same number of rollers fit in any unit, and at any angle" {
+  (unit, angle) = (each("", "e-3", "e-320", "e306"), each(0, 40, 90))
+  rollers = each(1, 17, 18, Int.max_value())
+  sizes = "rollers {rollers} diameter 28{unit} pitch 155{unit} angle {angle}"
+  expect suspected("shaft a\ninput a\nbearing b on a {sizes}").has("crowded b") == (rollers > 17)
 }

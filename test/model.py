@@ -551,6 +551,12 @@ def check_at(train, rpm, speeds, rounded, warned):
             continue
 
         hertz, old_ratio = Fraction(rpm) / 60, rounded.get(shaft, ratio)
+        if old_ratio == 0:
+            why = f"gearfreq: --at: {shaft} doesn't turn by the old method's rounded ratios"
+            advice = "leave out the old-layout line to use the exact method alone"
+            expect(run("frequencies", "train", *running), (2, [], f"{why}: {advice}\n"))
+            continue
+
         exact = exact_signals(train, speeds, hertz / abs(ratio))
         old = old_signals(train, rounded, hertz / abs(old_ratio)) if rounded else {}
         check_frequencies(running, exact, old, warned)
