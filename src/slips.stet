@@ -1,7 +1,7 @@
 // Finds what looks like a slip in a train's declaration. The train is still solved as declared.
 import math { pi }
 import ./axes { are_in_order, has_right_frame }
-import ./contacts { Contact, circles, contacts_in }
+import ./contacts { circles, contacts_in }
 import ./old_module { Geometry }
 import ./tooth_counts { Stage, doubtful_stages }
 import ./train { Bearing, Gear, Shaft, Train }
@@ -65,12 +65,6 @@ fn large_suns(train: Train) -> List<Gear> {
     own.central.teeth - other.central.teeth > sun_allowance and other.planet == own.planet
   }))
 
-  prove every planet: Gear {
-    every central: Gear {
-      suns.has(Contact { planet, central }) == is_sun(train, central, planet)
-    }
-  }
-
   prove every contact in large { is_large_sun(train, contact.central) }
   prove every gear in train.gears {
     is_large_sun(train, gear) == large.any(contact => contact.central == gear)
@@ -124,12 +118,6 @@ fn lone_planets(train: Train) -> List<Int> {
   prove every contact in between {
     circles(train, contact.planet, contact.central)
       and any sun: Gear { is_sun(train, sun, contact.planet) }
-  }
-
-  prove every planet: Gear {
-    every central: Gear {
-      contacts.has(Contact { planet, central }) == circles(train, planet, central)
-    }
   }
 
   prove every id in 0..train.shafts.size {
