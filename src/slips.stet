@@ -46,6 +46,8 @@ spec fn is_sun(train: Train, gear: Gear, planet: Gear) -> Bool {
   not gear.is_internal and circles(train, planet, gear)
 }
 
+// Whether it has over 4 teeth more than another sun of the same planet, as a ring does that isn't
+// declared internal.
 spec fn is_large_sun(train: Train, gear: Gear) -> Bool {
   any planet: Gear {
     is_sun(train, gear, planet) and any other: Gear {
@@ -95,6 +97,7 @@ fn unmeshed_gears(train: Train) -> List<Gear> {
   train.gears.filter(gear => not meshed.has(gear))
 }
 
+// Whether the shaft has one copy, and one of its gears orbits between a ring and a sun.
 spec fn is_lone_planet(train: Train, shaft: Int) -> Bool {
   train.shafts.get(shaft)?.copies == 1 and any planet: Gear {
     planet.shaft == shaft
@@ -135,6 +138,7 @@ fn lone_planets(train: Train) -> List<Int> {
 // Whether rollers x diameter is more than pi x pitch. Both of those products can overflow, but the
 // ratio of the diameters is always finite.
 fn is_crowded(geometry: Geometry) -> Bool {
+  // For any real bearing's sizes, rounding moves the limit by less than one part in 10^12.
   spec needed = F64(geometry.rollers) * geometry.roller_diameter
   claim if geometry.roller_diameter >= 1e-9 and geometry.pitch_diameter <= 1e9 {
     if result {
