@@ -19,7 +19,7 @@
 - `--at` exits with 2 and prints no report if its shaft doesn't turn in the housing, since no speed of the input could give it mine. That includes `housing` itself, and a planet that orbits without turning.
 - `--at` also exits with 2 for a shaft that only the old method's rounding stops, and says that leaving out the `old-layout` line uses the exact method alone. That happens after a stage whose ratio rounds to 0.0, and to planets if ring / planet rounds to 1.0.
 - A train that's refused exits with 1, whatever `--at` names.
-- A train that can't be built is solved as declared, even if a gear both meshes with a carrier's rim and is its sun.
+- A train that can't be built is solved as declared, even if a gear both meshes with a carrier's rim and is its sun, or a bearing is between a planet and the housing.
 - Each gear on an orbiting shaft is checked against each pair of a ring (internal) and a sun (external) that mesh with that same gear and share its carrier's axis. A pair gets a warning if the ring's teeth differ from sun + 2 x planet by more than 4, either way.
 - The warnings follow any of the three reports on standard output, after one empty line. Those on tooth counts are in the order of the ring's mesh line, and then the sun's.
 - Only `copies` counts planets together. With three separate planet shafts, the example's sun has a tooth fault against each at 1.41 Hz, so its peak at 4.24 Hz is unidentified without `--harmonics 3`.

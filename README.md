@@ -90,7 +90,7 @@ A planetary stage's ring should have about as many teeth as its sun and two plan
 
     Check the tooth counts: ring has 99, but sun + 2 x planet is 90.
 
-This one rule can't catch every slip. It needs a ring and a sun that mesh with the same orbiting gear, and share its carrier's axis. So it misses a slip in stepped planets, in planets that mesh with each other, or in parallel stages.
+This one rule can't catch every slip. It needs a ring and a sun that mesh with the same orbiting gear, and share its carrier's axis. So it misses a slip in stepped planets, in planets that mesh with each other, in planets on fixed axes, or in parallel stages. A count that's only a tooth or two out can pass it too.
 
 ### Other slips
 A train with one of these slips is also solved as declared. Their warnings follow any on tooth counts, after the same empty line, and in the order below. Within each kind, a part gets one line at most, in the order that the parts were declared. Rings and suns are as above. These rules are simple, so a train with no warning can still be wrong.
@@ -116,7 +116,7 @@ These hold for every input, whenever the program gives an answer. The proofs beg
 
 Speeds:
 - **No gear slips.** The ratios are exact fractions that satisfy every mesh's equation, with the input turning and the housing still.
-- **Each mesh is worked out from the right shaft:** the only one that carries both gears, or carries one around the other. Whether the gears would physically fit isn't checked, apart from the warning above.
+- **Each mesh is worked out from the right shaft:** the only one that carries both gears, or carries one around the other. Whether the gears would physically fit isn't checked, apart from the warnings above.
 - **A train is called locked exactly when its input can't turn.** So a train in which other shafts are jammed is accepted, and they have a ratio of 0.
 - **Any other train is refused exactly when some shaft can turn with the input held,** and just those shafts are named.
 
@@ -140,14 +140,17 @@ Labels:
 - **The table of sidebands lists exactly the shown sidebands that count,** for each fault and h that has one on both sides, whatever order the peaks are in. An entry shows only a fault's nearest sideband, so asking for more can take a row out of the table. The table follows the entries just when `--sidebands` is above 0. Turning its rows into words is only tested.
 
 Warnings and output:
-- **A ring and a sun that mesh with the same orbiting gear, on its carrier's axis, get a warning exactly when they're more than 4 teeth out.** No other gears are checked. So there's no warning for planets on fixed axes, or for a ring that isn't declared `internal`.
+- **A ring and a sun that mesh with the same orbiting gear, on its carrier's axis, get a warning exactly when they're more than 4 teeth out.** No other gears get a warning on tooth counts.
+- **Exactly the suns that are too large, the gears in no mesh and the planets without copies get their warnings,** by the rules under "Other slips".
+- **A bearing gets a warning exactly when its rollers don't fit,** to within one part in 10^12, if its two diameters are between 10^-9 and 10^9. Other sizes are only tested.
+- **The warnings go by kind, in the order above, and there are no others.** In each kind under "Other slips", a part comes once at most, in the order that they were declared.
 - **Each report is printed whole, and then its warnings.** Once the files and any `--at` have been accepted, the exit code is 0 unless printing fails.
 
 ## What's only tested or checked
-test/model.py compares every cell of the three reports with a separate model's, on 500 generated trains. They include planets that carry planets, locked and undetermined trains, planets with several rings and suns, and old layouts with extra parts and internal gears. Each train that can be solved is also run with `--at` at every shaft.
+test/model.py compares every cell of the three reports with a separate model's, on 500 generated trains. They include planets that carry planets, locked and undetermined trains, planets with several rings and suns, every kind of slip that gets a warning, and old layouts with extra parts and internal gears. Each train that can be solved is also run with `--at` at every shaft.
 - Tested: reading the files and options, which includes that every line is read and that no two parts of a kind share a name; that `--harmonics` takes any 64-bit count, and `--sidebands` just 0 to 20; and checking the `old-layout` line.
 - Tested: the C module, including how it rounds a tie; turning its floats into fractions, which recovers a bearing's exact values where they're simple fractions (NOTES.md has the limit); and the old method's frequencies for shafts, meshes and gears, its gears' sidebands, and that it has no others.
-- Tested: that fractions are in lowest terms; the `ratios` and `frequencies` reports; the wording of refusals; the warnings' text and order, and that none is repeated; and in `label`, which of a fault's fitting sidebands is shown, the order of an entry's rows, the causes, the printed frequencies and the line of totals.
+- Tested: that fractions are in lowest terms; the `ratios` and `frequencies` reports; the wording of refusals; the warnings' text; the order of those on tooth counts, and that none of them is repeated; and in `label`, which of a fault's fitting sidebands is shown, the order of an entry's rows, the causes, the printed frequencies and the line of totals.
 - Tested: that when rounding changes no ratio, both methods give the same frequencies wherever the old method has one. That needs C's answers to be simple enough to recover from a float, as they are for any real tooth counts. The old method has none for a part outside its layout, or for a bearing with a race on a shaft outside it, so a peak that fits one is changed.
 - Tested: that the program gives an answer and doesn't crash, on damaged trains, 1,000 shafts, 40,000 warnings, 100,000 peaks, and 10,000 peaks with the most harmonics and sidebands. Memory grows with the square of the number of shafts, and is about 500 MB for 4,000.
 - Checked on every call: that reducing a fraction leaves no remainder, and that C's answers are finite and not negative. The C code runs in a sandbox.

@@ -1,5 +1,7 @@
 # Reviews
 
+The owner has since decided every question below. The first review's gap 1, and the second's gaps 2, 4 and 5 and the rollers in its gap 3, now have rules in README.md. The other answers stand.
+
 ## 2027-01-07, at 0d27185: no bug found
 
 ### What I tried
