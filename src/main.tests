@@ -1410,3 +1410,134 @@ test "a reader that goes away ends the tool with 141" with scenarios {
     expect process.wait_for_exit(1m) == 141
   })
 }
+
+test "a file of peaks can mix comments, line endings, exponents and repeats" with scenarios {
+  with_tool(() => {
+    write_file("site", "# mast 4\r0.91\r\n8.9e-1 # low side\n\n0.9100001\n0.91")
+    expect run_command("label turbine site --rpm 18 --tolerance 0.01Hz") == printed("""
+      0.91 Hz: identified
+        old    gear ring  tooth against planet  0.9000 Hz
+        exact  gear ring  tooth against planet  0.9000 Hz
+
+      8.9e-1 Hz: identified
+        old    gear ring  tooth against planet  0.9000 Hz
+        exact  gear ring  tooth against planet  0.9000 Hz
+
+      0.9100001 Hz: unidentified
+        old    nothing fits
+        exact  nothing fits
+
+      0.91 Hz: identified
+        old    gear ring  tooth against planet  0.9000 Hz
+        exact  gear ring  tooth against planet  0.9000 Hz
+
+      4 peaks: 0 changed, 0 ambiguous, 1 unidentified
+      """)
+  })
+}
+
+test "a peak isn't changed if the methods blame different faults of one part" with scenarios {
+  with_tool(() => {
+    write_file("t", turbine.replace("angle 12", "angle 88"))
+    command = "label t - --rpm 18 --tolerance 0.25%"
+    expect run_command(command, input: "58.3\n24.62\n") == printed("""
+      58.3 Hz: identified
+        old    bearing middle  outer race (BPFO)  58.2208 Hz
+        exact  bearing middle  inner race (BPFI)  58.3214 Hz
+
+      24.62 Hz: changed, ambiguous by the old method
+        old    shaft high        rotation                   24.6240 Hz
+        old    gear high-pinion  tooth against middle-gear  24.6240 Hz
+        exact  nothing fits
+
+      2 peaks: 1 changed, 1 ambiguous, 0 unidentified
+      """)
+  })
+}
+
+test "the old method rounds a tie up, so 85/20 is 4.3" with scenarios {
+  with_tool(() => {
+    write_file(
+      "t",
+      turbine_with("").replace("teeth 88", "teeth 85").replace("teeth 22", "teeth 20"),
+    )
+    expect run_command("frequencies t --rpm 60") == printed("""
+      part                               cause                         exact Hz     old Hz  old error
+      shaft rotor                        rotation                        1.0000     1.0000      0.00%
+      shaft planets                      rotation                        2.5385     2.5000     -1.52%
+      shaft low                          rotation                        5.7143     5.7000     -0.25%
+      shaft middle                       rotation                       20.3727    20.5200      0.72%
+      shaft high                         rotation                       86.5839    88.2360      1.91%
+      mesh ring with planet              meshing                        99.0000    99.0000      0.00%
+      gear ring                          tooth against planet            3.0000     3.0000      0.00%
+      gear planet                        tooth against ring              2.5385     2.5000     -1.52%
+      mesh planet with sun               meshing                        99.0000    99.0000      0.00%
+      gear planet                        tooth against sun               2.5385     2.5000     -1.52%
+      gear sun                           tooth against planet           14.1429    14.1000     -0.30%
+      mesh low-gear with middle-pinion   meshing                       468.5714   467.4000     -0.25%
+      gear low-gear                      tooth against middle-pinion     5.7143     5.7000     -0.25%
+      gear middle-pinion                 tooth against low-gear         20.3727    20.5200      0.72%
+      mesh middle-gear with high-pinion  meshing                      1731.6770  1744.2000      0.72%
+      gear middle-gear                   tooth against high-pinion      20.3727    20.5200      0.72%
+      gear high-pinion                   tooth against middle-gear      86.5839    88.2360      1.91%
+      """)
+  })
+}
+
+test "a redundant mesh is accepted, and so is a shaft that's held still" with scenarios {
+  with_tool(() => {
+    write_file(
+      "t",
+      """
+        shaft a
+        shaft b
+        shaft held
+        input a
+        gear a1 on a teeth 82
+        gear b1 on b teeth 23
+        gear a2 on a teeth 164
+        gear b2 on b teeth 46
+        gear pawl on housing teeth 9
+        gear wheel on held teeth 30
+        mesh a1 b1
+        mesh a2 b2
+        mesh pawl wheel
+        """,
+    )
+    expect run_command("ratios t") == printed("""
+      shaft  seen from   ratio    about
+      a      housing         1   1.0000
+      b      housing    -82/23  -3.5652
+      held   housing         0   0.0000
+      """)
+  })
+}
+
+test "a train that's refused exits with 1, whatever --at names" with scenarios {
+  with_tool(() => {
+    write_file("t", "{turbine}mesh low-gear high-pinion\n")
+    expect run_at("t", "generator") == stopped(
+      1,
+      "t: the train is locked: rotor can't turn after meshing low-gear with high-pinion",
+    )
+  })
+}
+
+test "a refused peak leaves no entries and no warnings" with scenarios {
+  with_tool(() => {
+    write_file("t", turbine.replace(" copies 3", ""))
+    expect run_command("label t - --rpm 18 --tolerance 0.25%", input: "4.24\n12,5\n")
+      == stopped(1, "-: line 2: a peak must be a number of hertz above 0")
+  })
+}
+
+test "--at is looked up before the peaks are read, and the old method comes after" with scenarios {
+  with_tool(() => {
+    write_file("t", turbine.replace("high teeth 22", "high teeth 2000"))
+    command = "label t - --rpm 1500 --tolerance 1% --at"
+    expect run_command("{command} generator", input: "x")
+      == stopped(2, "--at: the train has no shaft named generator")
+    expect run_command("{command} high", input: "x")
+      == stopped(1, "-: line 1: a peak must be a number of hertz above 0")
+  })
+}
