@@ -1,35 +1,7 @@
 // Why the old method's speeds are the exact ones, if rounding changes no ratio.
-part of old_method
+part of rounded_ratios
 
-// Whether the ratio is the exact speed of `shaft`, with its direction, as seen from `frame`.
-spec fn is_exact(ratio: Fraction, speeds: Speeds, shaft: Int, frame: Int) -> Bool {
-  motion = speeds.motion()
-  motion.speed(speeds.input) != 0
-    and ratio.is_quotient(motion.speed(shaft) - motion.speed(frame), motion.speed(speeds.input))
-}
-
-spec fn Ratios.are_exact(self, speeds: Speeds) -> Bool {
-  every shaft, ratio in @by_shaft { is_exact(ratio, speeds, shaft, housing) }
-}
-
-spec fn Ratios.has_both(self, shaft: ShaftId, frame: ShaftId) -> Bool {
-  @by_shaft.has(shaft) and @by_shaft.has(frame)
-}
-
-// Whether the rate is the old method's speed of `shaft`, as seen from `frame`.
-spec fn Ratios.gives(
-  self,
-  rate: Rate,
-  shaft: ShaftId,
-  frame: ShaftId,
-  input_hertz: Fraction,
-) -> Bool {
-  opaque
-
-  rate.is_same(@turns(shaft, frame).scaled(input_hertz))
-}
-
-proof fn gives_exact_speed(
+pub proof fn gives_exact_speed(
   ratios: Ratios,
   speeds: Speeds,
   shaft: ShaftId,
