@@ -122,6 +122,15 @@ pub spec fn has_every_fault(
     }
 }
 
+// Whether C was asked about this bearing, and the signals have each of its four answers, with one
+// race turning against the other at the rate `race`.
+pub spec fn has_bearing(signals: [Signal], bearing: Bearing, shafts: [Shaft], race: Rate) -> Bool {
+  any OldModule.bearing(geometry) returned orders {
+    identical(geometry, bearing.geometry)
+      and has_every_fault(signals, bearing.name, orders, race, has_orbiting_race(shafts, bearing))
+  }
+}
+
 pub spec fn is_any_fault(
   signal: Signal,
   name: [u8],

@@ -78,16 +78,16 @@ pub fn Gearbox.exact_signals(self, reading: Reading) -> List<Signal> {
 pub fn Gearbox.old_signals(self, reading: Reading) -> List<Signal>? {
   claim if succeeds { (result is none) == (@train.old_layout is none) }
   claim if fails {
-    old_method.rounded failed _ and reading.shaft != @train.input
+    old_method.signals_of failed _ and reading.shaft != @train.input
   }
 
   claim if succeeds and result is some(given) {
-    last old_method.rounded(declared, solved, layout, taken) returned found
+    last old_method.signals_of(declared, solved, layout, taken) returned found
       and identical((declared, solved, taken, found), (@train, @speeds, reading, given))
       and @train.old_layout == layout
   }
 
-  old_method.rounded(@train, @speeds, try @train.old_layout, reading)
+  old_method.signals_of(@train, @speeds, try @train.old_layout, reading)
 }
 
 fn explain(train: Train, problem: Unsolvable) -> Text {

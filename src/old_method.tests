@@ -7,7 +7,7 @@ fn both_methods(text: Str) -> (List<Signal>, List<Signal>) {
   layout = parsed.old_layout else panic("the test declares one")
   (solved, hertz) = (speeds.solve(parsed), Fraction.whole(1))
   reading = Reading { shaft: parsed.input, hertz }
-  (rounded(parsed, solved, layout, reading), signals.exact(parsed, solved, hertz))
+  (signals_of(parsed, solved, layout, reading), signals.exact(parsed, solved, hertz))
 }
 
 test "the old method multiplies ratios that have been rounded" {
@@ -123,7 +123,8 @@ fn speeds_from(text: Str, name: Str) -> Text {
   parsed = train_file.parse(text)
   layout = parsed.old_layout else panic("the test declares one")
   shaft = parsed.shafts.find_where(its => its.name == name) else panic("the test declares it")
-  found = rounded(parsed, speeds.solve(parsed), layout, Reading { shaft, hertz: Fraction.whole(1) })
+  found =
+    signals_of(parsed, speeds.solve(parsed), layout, Reading { shaft, hertz: Fraction.whole(1) })
   found[..5].map(signal => "{signal.hertz}").join(" ")
 }
 

@@ -37,16 +37,7 @@ pub fn exact(train: Train, speeds: Speeds, input_hertz: Fraction) -> List<Signal
 
   claim every mesh in train.meshes { expected.has_all_of(result, mesh) }
   claim every bearing in train.bearings {
-    any OldModule.bearing(geometry) returned orders {
-      identical(geometry, bearing.geometry)
-        and has_every_fault(
-          result,
-          bearing.name,
-          orders,
-          expected.rate(bearing.shaft, bearing.support),
-          has_orbiting_race(train.shafts, bearing),
-        )
-    }
+    has_bearing(result, bearing, train.shafts, expected.rate(bearing.shaft, bearing.support))
   }
 
   // There are no others.
@@ -85,16 +76,7 @@ pub fn exact(train: Train, speeds: Speeds, input_hertz: Fraction) -> List<Signal
     own = bearing_faults(bearing, train.shafts, race_hertz)
 
     // Stating this keeps the proof's search short.
-    prove any OldModule.bearing(geometry) returned orders {
-      identical(geometry, bearing.geometry)
-        and has_every_fault(
-          own,
-          bearing.name,
-          orders,
-          expected.rate(bearing.shaft, bearing.support),
-          has_orbiting_race(train.shafts, bearing),
-        )
-    }
+    prove has_bearing(own, bearing, train.shafts, expected.rate(bearing.shaft, bearing.support))
 
     found.append(own)
   }
