@@ -17,24 +17,36 @@ pub type Harmonic = Int where it >= 1
 pub type Reach = Int where 0 <= it <= 20
 pub data Criteria { tolerance: Tolerance, harmonics: Harmonic, sidebands: Reach = 0 }
 
-// The sideband at `harmonic` x centre + `offset` x spacing. With an offset of 0, it's no sideband,
-// but a harmonic of the signal's own frequency. `position` is where the signal is in its method's
-// list.
-pub data Match { signal: Signal, position: Size, harmonic: Harmonic, offset: Int = 0 }
+// How many spacings a sideband is above its centre, or below it if that's negative.
+pub type Offset = Int where it != 0
+
+// The one of a fault's sidebands that's at `harmonic` x centre + `offset` x spacing.
+pub data Sideband { series: read Sidebands, harmonic: Harmonic, offset: Offset }
+
+// Which of a signal's frequencies fits a peak.
+pub type Fit =
+  | harmonic(Harmonic)  // A multiple of its own frequency.
+  | sideband(Sideband)
+
+// `position` is where the signal is in its method's list.
+pub data Match { signal: read Signal, position: Size, fit: Fit }
 
 pub fn Match.hertz(self) -> Fraction {
-  if @offset == 0 { return @signal.hertz.times(@harmonic) }
-  sidebands = @signal.sidebands else panic("a sideband fitted")
-  sidebands.centre.times(@harmonic).add(sidebands.spacing.times(@offset))
+  match @fit {
+    :harmonic(harmonic) => @signal.hertz.times(harmonic)
+    :sideband(sideband) => sideband.hertz()
+  }
+}
+
+fn Sideband.hertz(self) -> Fraction {
+  @series.centre.times(@harmonic).add(@series.spacing.times(@offset))
 }
 
 // A wide tolerance lets a sideband fit a peak that its centre explains at least as well.
-pub fn Match.is_nearer_than_centre(self, peak: Fraction) -> Bool {
+pub fn Sideband.is_nearer_than_centre(self, peak: Fraction) -> Bool {
   claim result == @beats_centre(peak)
 
-  if @offset == 0 { return false }
-  sidebands = @signal.sidebands else panic("a sideband fitted")
-  Sidebands { centre, spacing, .. } = sidebands
+  Sidebands { centre, spacing, .. } = @series
 
   // From the peak to the centre, and from there to the sideband, over a common denominator.
   to_centre = centre.numerator.mul_int(@harmonic)
@@ -42,8 +54,8 @@ pub fn Match.is_nearer_than_centre(self, peak: Fraction) -> Bool {
     .sub(peak.numerator.mul(centre.denominator))
     .mul(spacing.denominator)
   shift = spacing.numerator.mul_int(@offset).mul(centre.denominator).mul(peak.denominator)
-  prove distance(sideband_at(sidebands, @harmonic, 0), peak) == to_centre.value().abs()
-  prove distance(sideband_at(sidebands, @harmonic, @offset), peak)
+  prove distance(sideband_at(@series, @harmonic, 0), peak) == to_centre.value().abs()
+  prove distance(sideband_at(@series, @harmonic, @offset), peak)
     == (to_centre.value() + shift.value()).abs()
   to_centre.add(shift).abs().compare(to_centre.abs()) < 0
 }
@@ -73,12 +85,11 @@ spec fn sideband_at(sidebands: Sidebands, harmonic: Int, offset: Int) -> Rate {
   rates.of(sidebands.centre).times(harmonic).plus(rates.of(sidebands.spacing).times(offset))
 }
 
-// Whether the peak is nearer to this match's sideband than to harmonic x centre. The two distances
-// have the same denominators.
-pub spec fn Match.beats_centre(self, peak: Fraction) -> Bool {
-  @signal.sidebands is some(sidebands)
-    and distance(sideband_at(sidebands, @harmonic, @offset), peak)
-      < distance(sideband_at(sidebands, @harmonic, 0), peak)
+// Whether the peak is nearer to this sideband than to harmonic x centre. The two distances have the
+// same denominators.
+pub spec fn Sideband.beats_centre(self, peak: Fraction) -> Bool {
+  distance(sideband_at(@series, @harmonic, @offset), peak)
+    < distance(sideband_at(@series, @harmonic, 0), peak)
 }
 
 spec fn sideband_fits(
@@ -95,20 +106,19 @@ spec fn sideband_fits(
     and is_near(sideband_at(sidebands, harmonic, offset), peak, criteria.tolerance)
 }
 
-spec fn fits(
-  signal: Signal,
-  harmonic: Int,
-  offset: Int,
-  peak: Fraction,
-  criteria: Criteria,
-) -> Bool {
-  if offset == 0 { return harmonic_fits(signal.hertz, harmonic, peak, criteria) }
-  signal.sidebands is some(sidebands) and sideband_fits(sidebands, harmonic, offset, peak, criteria)
+spec fn Match.fits(self, peak: Fraction, criteria: Criteria) -> Bool {
+  match @fit {
+    :harmonic(harmonic) => harmonic_fits(@signal.hertz, harmonic, peak, criteria)
+    :sideband(Sideband { series, harmonic, offset }) =>
+      @signal.sidebands == series and sideband_fits(series, harmonic, offset, peak, criteria)
+  }
 }
 
 pub spec fn can_fit(signal: Signal, peak: Fraction, criteria: Criteria) -> Bool {
   any harmonic: Int {
-    any offset: Int { fits(signal, harmonic, offset, peak, criteria) }
+    harmonic_fits(signal.hertz, harmonic, peak, criteria)
+      or (signal.sidebands is some(series)
+        and any offset: Int { sideband_fits(series, harmonic, offset, peak, criteria) })
   }
 }
 
@@ -123,19 +133,18 @@ pub fn matches(signals: [Signal], peak: Fraction, criteria: Criteria) -> List<Ma
 
   // Nothing else is.
   claim every found in result {
-    signals.get(found.position) == found.signal
-      and fits(found.signal, found.harmonic, found.offset, peak, criteria)
+    signals.get(found.position) == found.signal and found.fits(peak, criteria)
   }
 
   var found = List<Match>()
   for position, signal in signals {
     if fitting_harmonic(signal.hertz, peak, criteria) is some(harmonic) {
-      found.push(Match { signal, position, harmonic })
+      found.push(Match { signal, position, fit: :harmonic(harmonic) })
     }
 
     if signal.sidebands is some(sidebands)
         and fitting_sideband(sidebands, peak, criteria) is some(nearest) {
-      found.push(Match { signal, position, harmonic: nearest.harmonic, offset: nearest.offset })
+      found.push(Match { signal, position, fit: :sideband(nearest) })
     }
   }
 
@@ -166,12 +175,13 @@ fn fitting_harmonic(hertz: Fraction, peak: Fraction, criteria: Criteria) -> Harm
 }
 
 // A sideband, and how far it is from a peak.
-data Candidate { harmonic: Harmonic, offset: Int, gap: Integer }
+data Candidate { harmonic: Harmonic, offset: Offset, gap: Integer }
 
 // The nearest sideband, if that fits.
-fn fitting_sideband(sidebands: Sidebands, peak: Fraction, criteria: Criteria) -> Candidate? {
+fn fitting_sideband(sidebands: Sidebands, peak: Fraction, criteria: Criteria) -> Sideband? {
   claim if result is some(nearest) {
-    sideband_fits(sidebands, nearest.harmonic, nearest.offset, peak, criteria)
+    nearest.series == sidebands
+      and sideband_fits(sidebands, nearest.harmonic, nearest.offset, peak, criteria)
   } else {
     every harmonic: Int {
       every offset: Int {
@@ -205,7 +215,7 @@ fn fitting_sideband(sidebands: Sidebands, peak: Fraction, criteria: Criteria) ->
 
   nearest = try nearest_sideband(step, space, target, criteria)
   if criteria.tolerance.allows(nearest.gap, target, peak.denominator, below) {
-    nearest
+    Sideband { series: sidebands, harmonic: nearest.harmonic, offset: nearest.offset }
   } else {
     none
   }

@@ -11,7 +11,10 @@ fn fitting(frequencies: Str, peak: Str, amount: Str, unit: Unit, harmonics: Harm
   candidates = frequencies.words().map(word => signal(word, number(word)))
   criteria = Criteria { tolerance: Tolerance { amount: number(amount), unit }, harmonics }
   matches(candidates, number(peak), criteria)
-    .map(found => "{found.harmonic}x{found.signal.part.name}")
+    .map(found => {
+      :harmonic(harmonic) = found.fit else panic("these signals have no sidebands")
+      "{harmonic}x{found.signal.part.name}"
+    })
     .join(" ")
 }
 
@@ -63,20 +66,25 @@ test "matching agrees with trying each harmonic" (
   expect found.map(each => each.signal.part.name) == expected
 }
 
-fn with_sidebands(take centre: Fraction, take spacing: Fraction) -> Signal {
-  Signal { ..signal("a", Fraction.whole(0)), sidebands: Sidebands { cause: "a", centre, spacing } }
-}
-
 fn within(hertz: Str, harmonics: Harmonic, sidebands: Reach) -> Criteria {
   Criteria { tolerance: Tolerance { amount: number(hertz), unit: :hertz }, harmonics, sidebands }
 }
 
-// The harmonic and the offset of each match.
+// The harmonic and the offset of each sideband that's named.
 fn places(candidate: Signal, peak: Str, criteria: Criteria) -> List<(Int, Int)> {
-  matches([candidate], number(peak), criteria).map(found => (Int(found.harmonic), found.offset))
+  matches([candidate], number(peak), criteria).map(found => {
+    :sideband(sideband) = found.fit else panic("the signal's own frequency is 0")
+    (Int(sideband.harmonic), Int(sideband.offset))
+  })
 }
 
-fn spaced(centre: Str, spacing: Str) -> Signal { with_sidebands(number(centre), number(spacing)) }
+fn series(centre: Str, spacing: Str) -> Sidebands {
+  Sidebands { cause: "a", centre: number(centre), spacing: number(spacing) }
+}
+
+fn spaced(centre: Str, spacing: Str) -> Signal {
+  Signal { ..signal("a", Fraction.whole(0)), sidebands: series(centre, spacing) }
+}
 
 test "sidebands are tried on each side, up to the limits, and the centre isn't one" {
   (gear, criteria) = (spaced("100", "3"), within("0", 2, 2))
@@ -112,7 +120,8 @@ test "a fault whose centre or spacing is 0 has no sidebands" {
 
 test "a fault's own frequency comes before its sideband, if both fit" {
   gear = Signal { ..spaced("10", "1"), hertz: number("1") }
-  expect places(gear, "9", within("0", 9, 1)) == [(9, 0), (1, -1)]
+  expect matches([gear], number("9"), within("0", 9, 1)).map(found => found.fit)
+    is [:harmonic(9), :sideband(Sideband { harmonic: 1, offset: -1, .. })]
 }
 
 test "sidebands are found at any harmonic, without trying each" {
@@ -152,12 +161,12 @@ test "the sideband that's named is the first of all those that fit" (
 test "a peak that's halfway to a sideband isn't nearer to it, and one a hair further is" {
   (offset, halfway, further) =
     each((-2, "1.3", "1.29999999999999999999"), (1, "1.45", "1.45000000000000000001"))
-  found = Match { signal: spaced("0.7", "0.1"), position: 0, harmonic: 2, offset }
+  found = Sideband { series: series("0.7", "0.1"), harmonic: 2, offset }
   expect not found.is_nearer_than_centre(number(halfway))
   expect found.is_nearer_than_centre(number(further))
 }
 
 test "a sideband is compared with its own centre, even if the peak is on another harmonic" {
-  found = Match { signal: spaced("10", "3"), position: 0, harmonic: 2, offset: -3 }
+  found = Sideband { series: series("10", "3"), harmonic: 2, offset: -3 }
   expect found.is_nearer_than_centre(number("10"))
 }

@@ -3,7 +3,7 @@ import unicode
 import ./fraction { Fraction }
 import ./gearbox { Gearbox }
 import ./label { Finding, Label }
-import ./matching { Criteria, Harmonic, Match }
+import ./matching { Criteria, Harmonic, Match, Sideband }
 import ./measurements { Peak }
 import ./sideband_tally { Centre, Family, Tally, counts }
 import ./signals { Signal }
@@ -310,8 +310,11 @@ fn family_row(method: Str, signals: [Signal], family: Family) -> List<Text> {
 }
 
 fn cause(found: Match) -> Text {
-  if found.offset == 0 { return multiple(found.harmonic, found.signal.cause) }
-  "{centre_name(found.signal, found.harmonic)}, sideband {signed(found.offset)}"
+  match found.fit {
+    :harmonic(harmonic) => multiple(harmonic, found.signal.cause)
+    :sideband(Sideband { series, harmonic, offset }) =>
+      "{multiple(harmonic, series.cause)}, sideband {signed(offset)}"
+  }
 }
 
 fn centre_name(signal: Signal, harmonic: Harmonic) -> Text {

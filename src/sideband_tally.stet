@@ -33,10 +33,11 @@ spec fn Centre.is_before(self, other: Centre) -> Bool {
 // Whether a peak that has these matches shows the sideband, and is nearer to it than to its centre.
 pub spec fn counts(peak: Fraction, matches: [Match], centre: Centre, offset: Int) -> Bool {
   any found in matches {
-    found.position == centre.fault
-      and found.harmonic == centre.harmonic
-      and found.offset == offset
-      and found.beats_centre(peak)
+    found.fit is :sideband(sideband)
+      and found.position == centre.fault
+      and sideband.harmonic == centre.harmonic
+      and sideband.offset == offset
+      and sideband.beats_centre(peak)
   }
 }
 
@@ -57,9 +58,10 @@ pub fn Tally.add(edit self, peak: Fraction, matches: [Match]) {
   }
 
   for found in matches {
-    if not found.is_nearer_than_centre(peak) { continue }
-    centre = Centre { fault: found.position, harmonic: found.harmonic }
-    @offsets.get_or_insert(centre, Set()).add(found.offset)
+    if found.fit is :sideband(sideband) and sideband.is_nearer_than_centre(peak) {
+      centre = Centre { fault: found.position, harmonic: sideband.harmonic }
+      @offsets.get_or_insert(centre, Set()).add(sideband.offset)
+    }
   }
 }
 

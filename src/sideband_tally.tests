@@ -1,22 +1,37 @@
 import ./fraction { Fraction }
+import ./matching { Fit, Sideband }
 import ./signals { Part, Sidebands, Signal }
+
+const series = Sidebands {
+  cause: "centre",
+  centre: Fraction.whole(100),
+  spacing: Fraction.whole(1),
+}
 
 const signal = Signal {
   part: Part { kind: :gear, name: "a" },
   cause: "fault",
   hertz: Fraction.whole(1),
-  sidebands: Sidebands { cause: "centre", centre: Fraction.whole(100), spacing: Fraction.whole(1) },
+  sidebands: series,
 }
 
 type Few = Int where 1 <= it <= 3
-type Offset = Int where -2 <= it <= 2
-data Row { fault: Few, harmonic: Few, offset: Offset }
+type Steps = Int where -2 <= it <= 2
+
+// A row of an entry. With an offset of 0, it's for the fault's own frequency.
+data Row { fault: Few, harmonic: Few, offset: Steps }
 
 fn families_in(rows: [Row]) -> List<Family> {
   var tally = Tally.new()
   for Row { fault, harmonic, offset } in rows {
     peak = Fraction.whole(100 * harmonic + offset)
-    tally.add(peak, [Match { signal, position: fault, harmonic, offset }])
+    fit: Fit = if offset == 0 {
+      :harmonic(harmonic)
+    } else {
+      :sideband(Sideband { series, harmonic, offset })
+    }
+
+    tally.add(peak, [Match { signal, position: fault, fit }])
   }
 
   tally.on_both_sides()
