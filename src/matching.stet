@@ -28,8 +28,8 @@ pub type Fit =
   | harmonic(Harmonic)  // A multiple of its own frequency.
   | sideband(Sideband)
 
-// `position` is where the signal is in its method's list.
-pub data Match { signal: read Signal, position: Size, fit: Fit }
+// A signal that fits a peak. `rank` is only for sorting: it rises through a method's signals.
+pub data Match { signal: read Signal, rank: Size, fit: Fit }
 
 pub fn Match.hertz(self) -> Fraction {
   match @fit {
@@ -133,18 +133,18 @@ pub fn matches(signals: [Signal], peak: Fraction, criteria: Criteria) -> List<Ma
 
   // Nothing else is.
   claim every found in result {
-    signals.get(found.position) == found.signal and found.fits(peak, criteria)
+    signals.get(found.rank) == found.signal and found.fits(peak, criteria)
   }
 
   var found = List<Match>()
-  for position, signal in signals {
+  for rank, signal in signals {
     if fitting_harmonic(signal.hertz, peak, criteria) is some(harmonic) {
-      found.push(Match { signal, position, fit: :harmonic(harmonic) })
+      found.push(Match { signal, rank, fit: :harmonic(harmonic) })
     }
 
     if signal.sidebands is some(sidebands)
         and fitting_sideband(sidebands, peak, criteria) is some(nearest) {
-      found.push(Match { signal, position, fit: :sideband(nearest) })
+      found.push(Match { signal, rank, fit: :sideband(nearest) })
     }
   }
 

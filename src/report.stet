@@ -105,22 +105,19 @@ pub fn labels(gearbox: Gearbox, reading: Reading, peaks: [Peak], criteria: Crite
   claim if criteria.sidebands == 0 {
     sideband_table never called
   } else if succeeds {
-    last entries(_, exact, rounded, _) returned listed
-      and last sideband_table(exact_named, by_exact, old_named, by_old) returned table
-      and exact_named == exact
-      and old_named == rounded
-      and identical((by_exact, by_old), (listed.by_exact, listed.by_old))
+    last entries(_, _, rounded, _) returned listed
+      and last sideband_table(tallied, has_old_method) returned table
+      and identical(tallied, listed)
+      and has_old_method == (rounded is not none)
       and result.bytes.starts_with(listed.text.bytes + table.bytes)
   }
 
   exact_signals = gearbox.exact_signals(reading)
   old_signals = gearbox.old_signals(reading)
-  Entries { text, changed, ambiguous, unidentified, by_exact, by_old } =
-    entries(peaks, exact_signals, old_signals, criteria)
+  listed = entries(peaks, exact_signals, old_signals, criteria)
+  Entries { text, changed, ambiguous, unidentified, .. } = listed
   var output = text
-  if criteria.sidebands > 0 {
-    output.add(sideband_table(exact_signals, by_exact, old_signals, by_old))
-  }
+  if criteria.sidebands > 0 { output.add(sideband_table(listed, old_signals is not none)) }
 
   changes = if old_signals is none { "" } else { "{changed} changed, " }
   total = peaks.size.with_noun("peak", "peaks")
@@ -272,41 +269,41 @@ fn finding_rows(method: Str, finding: Finding) -> List<List<Text>> {
   })
 }
 
-fn sideband_table(exact: [Signal], by_exact: Tally, rounded: [Signal]?, by_old: Tally) -> Text {
+fn sideband_table(listed: Entries, has_old_method: Bool) -> Text {
   // It has the old method's rows, if that applies, and then the exact method's.
   claim last unicode.format_table(rows, _) returned listing
     and result.bytes == "Sidebands on both sides:\n".bytes + listing.bytes + ['\n']
     and rows
-      == if rounded is some(signals) {
-        family_rows("  old", signals, by_old) + family_rows("  exact", exact, by_exact)
+      == if has_old_method {
+        family_rows("  old", listed.by_old) + family_rows("  exact", listed.by_exact)
       } else {
-        family_rows("  exact", exact, by_exact)
+        family_rows("  exact", listed.by_exact)
       }
 
   var rows = List<List<Text>>()
-  if rounded is some(signals) { rows.append(family_rows("  old", signals, by_old)) }
-  rows.append(family_rows("  exact", exact, by_exact))
+  if has_old_method { rows.append(family_rows("  old", listed.by_old)) }
+  rows.append(family_rows("  exact", listed.by_exact))
   "Sidebands on both sides:\n{unicode.format_table(rows, [:left, :left, :left, :left])}\n"
 }
 
-fn family_rows(method: Str, signals: [Signal], tally: Tally) -> List<List<Text>> {
+fn family_rows(method: Str, tally: Tally) -> List<List<Text>> {
   spec listed = tally.on_both_sides()
   claim if listed.size == 0 {
     result is [[name, word]] and name == method and word == "none"
   } else {
     result.size == listed.size
-      and every at, family in listed { result[at] == family_row(method, signals, family) }
+      and every at, family in listed { result[at] == family_row(method, family) }
   }
 
   families = tally.on_both_sides()
   if families.is_empty() { return [[method, "none"]] }
-  families.map(family => family_row(method, signals, family))
+  families.map(family => family_row(method, family))
 }
 
-fn family_row(method: Str, signals: [Signal], family: Family) -> List<Text> {
-  signal = signals[family.centre.fault]
+fn family_row(method: Str, family: Family) -> List<Text> {
+  centre = family.centre
   offsets = family.offsets.map(signed).join(" ")
-  [method, "{signal.part}", centre_name(signal, family.centre.harmonic), offsets]
+  [method, "{centre.part}", multiple(centre.harmonic, centre.cause), offsets]
 }
 
 fn cause(found: Match) -> Text {
@@ -315,11 +312,6 @@ fn cause(found: Match) -> Text {
     :sideband(Sideband { series, harmonic, offset }) =>
       "{multiple(harmonic, series.cause)}, sideband {signed(offset)}"
   }
-}
-
-fn centre_name(signal: Signal, harmonic: Harmonic) -> Text {
-  sidebands = signal.sidebands else panic("a sideband fitted")
-  multiple(harmonic, sidebands.cause)
 }
 
 fn multiple(harmonic: Harmonic, name: Str) -> Text {

@@ -2,9 +2,11 @@
 // One sideband alone can fit by chance.
 import ./fraction { Fraction }
 import ./matching { Harmonic, Match }
+import ./signals { Part }
 
-// A harmonic of the centre of a fault's sidebands. `fault` is its position in the method's signals.
-pub data Centre { fault: Size, harmonic: Harmonic }
+// A harmonic of the centre of a fault's sidebands. `part` and `cause` name it, and `rank` is its
+// match's.
+pub data Centre { part: Part, cause: Text, harmonic: Harmonic, rank: Size }
 
 // The offsets that count around a centre.
 pub data Family { centre: Centre, offsets: List<Int> }
@@ -27,14 +29,18 @@ spec fn Tally.lists(self, family: Family) -> Bool {
 }
 
 spec fn Centre.is_before(self, other: Centre) -> Bool {
-  @fault < other.fault or (@fault == other.fault and @harmonic < other.harmonic)
+  if @rank != other.rank { return @rank < other.rank }
+  if @harmonic != other.harmonic { return @harmonic < other.harmonic }
+  @sort_key() < other.sort_key()
 }
 
 // Whether a peak that has these matches shows the sideband, and is nearer to it than to its centre.
 pub spec fn counts(peak: Fraction, matches: [Match], centre: Centre, offset: Int) -> Bool {
   any found in matches {
     found.fit is :sideband(sideband)
-      and found.position == centre.fault
+      and found.rank == centre.rank
+      and found.signal.part == centre.part
+      and sideband.series.cause == centre.cause
       and sideband.harmonic == centre.harmonic
       and sideband.offset == offset
       and sideband.beats_centre(peak)
@@ -59,7 +65,13 @@ pub fn Tally.add(edit self, peak: Fraction, matches: [Match]) {
 
   for found in matches {
     if found.fit is :sideband(sideband) and sideband.is_nearer_than_centre(peak) {
-      centre = Centre { fault: found.position, harmonic: sideband.harmonic }
+      centre = Centre {
+        part: found.signal.part,
+        cause: sideband.series.cause,
+        harmonic: sideband.harmonic,
+        rank: found.rank,
+      }
+
       @offsets.get_or_insert(centre, Set()).add(sideband.offset)
     }
   }
@@ -76,7 +88,7 @@ pub fn Tally.on_both_sides(self) -> List<Family> {
   // None is repeated, and their order doesn't depend on when they were added.
   claim every at in 1..result.size { result[at - 1].centre.is_before(result[at].centre) }
 
-  centres = @offsets.keys().sorted_by(centre => (centre.fault, centre.harmonic))
+  centres = @offsets.keys().sorted_by(centre => centre.sort_key())
   prove every j in 0..centres.size {
     every i in 0..j { centres[i].is_before(centres[j]) }
   }
@@ -95,6 +107,11 @@ pub fn Tally.on_both_sides(self) -> List<Family> {
   }
 
   families
+}
+
+// One method's faults never share a rank. The names are there so that no two centres can tie.
+fn Centre.sort_key(self) -> (Int, Int, Int, Str, Str) {
+  (@rank, @harmonic, Int(@part.kind), @part.name, @cause)
 }
 
 fn Tally.family(self, centre: Centre) -> Family? {

@@ -31,7 +31,7 @@ fn families_in(rows: [Row]) -> List<Family> {
       :sideband(Sideband { series, harmonic, offset })
     }
 
-    tally.add(peak, [Match { signal, position: fault, fit }])
+    tally.add(peak, [Match { signal, rank: fault, fit }])
   }
 
   tally.on_both_sides()
@@ -49,7 +49,8 @@ test "the families are those with a row on each side, in whatever order" (rows: 
       below = [-2, -1].filter(offset => rows.has(Row { fault, harmonic, offset }))
       above = [1, 2].filter(offset => rows.has(Row { fault, harmonic, offset }))
       if below.is_empty() or above.is_empty() { continue }
-      expected.push(Family { centre: Centre { fault, harmonic }, offsets: below + above })
+      centre = Centre { part: signal.part, cause: "centre", harmonic, rank: fault }
+      expected.push(Family { centre, offsets: below + above })
     }
   }
 
