@@ -3,6 +3,7 @@ import cli
 import io
 import system
 import ./gearbox { Gearbox }
+import ./label_report
 import ./lines { Refusal }
 import ./matching { Criteria, Harmonic, Reach }
 import ./measurements { Peak, Rpm, WrittenTolerance }
@@ -115,7 +116,7 @@ fn run(command: Command) {
           and identical((train_file, source, reading), (train, gearbox, given))
           and io.printed() == listing.bytes + warnings.bytes
         :label(train, peaks, labeling) => last read_peaks(peaks_file) returned measured
-          and last report.labels(source, reading, labeled, criteria) returned listing
+          and last label_report.labels(source, reading, labeled, criteria) returned listing
           and identical((train_file, peaks_file), (train, peaks))
           and gearbox.reading(labeling.rpm, labeling.at) returns given
           and identical((source, reading), (gearbox, given))
@@ -148,7 +149,7 @@ fn run(command: Command) {
       }
 
       reading = gearbox.reading(labeling.rpm, labeling.at)
-      report.labels(gearbox, reading, read_peaks(peaks), criteria)
+      label_report.labels(gearbox, reading, read_peaks(peaks), criteria)
     }
   } catch Refusal(e) {
     fail Failure { exit_code: wrong_option, message: "--at: {e.message}" }
