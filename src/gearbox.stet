@@ -5,7 +5,7 @@ import ./measurements { Rpm }
 import ./motion { is_locked, is_undetermined }
 import ./old_method
 import ./rates
-import ./signals { Signal, is_signal }
+import ./signals { Methods, Signal, is_signal }
 import ./speeds { Reading, Speeds, Unsolvable }
 import ./train { Train, have_own_names, housing }
 import ./train_file
@@ -56,7 +56,22 @@ pub fn Gearbox.reading(self, rpm: Rpm, at: Text?) -> Reading {
   Reading { shaft, hertz: rpm.hertz }
 }
 
-pub fn Gearbox.exact_signals(self, reading: Reading) -> List<Signal> {
+pub fn Gearbox.methods(self, reading: Reading) -> Methods {
+  // Each method has its own signals, for this gearbox at this speed.
+  claim if succeeds {
+    (any Gearbox.exact_signals(source, taken) returned found {
+      identical((source, taken), (self, reading)) and found == result.exact_signals
+    })
+      and any Gearbox.old_signals(source, taken) returned found {
+        identical((source, taken), (self, reading)) and found == result.old_signals
+      }
+  }
+
+  old_signals = @old_signals(reading)
+  Methods { exact_signals: @exact_signals(reading), old_signals }
+}
+
+fn Gearbox.exact_signals(self, reading: Reading) -> List<Signal> {
   claim last signals.exact(declared, solved, hertz) returned found
     and identical((declared, solved, found), (@train, @speeds, result))
     and identical(hertz, @speeds.input_hertz(reading))
@@ -75,7 +90,7 @@ pub fn Gearbox.exact_signals(self, reading: Reading) -> List<Signal> {
 }
 
 // Returns none if the train doesn't have the old module's layout.
-pub fn Gearbox.old_signals(self, reading: Reading) -> List<Signal>? {
+fn Gearbox.old_signals(self, reading: Reading) -> List<Signal>? {
   claim if succeeds { (result is none) == (@train.old_layout is none) }
   claim if fails {
     old_method.signals_of failed _ and reading.shaft != @train.input

@@ -38,7 +38,7 @@ test "a damaged train is refused or reported on, and never panics" (damages: Dam
   gearbox = Gearbox.read(damaged(damages)) catch _ { return }
   rpm = Rpm.read("18") else panic("that's a speed")
   expect report.ratios(gearbox).starts_with("shaft")
-  expect report.frequencies(gearbox, gearbox.reading(rpm, none)).starts_with("part")
+  expect report.frequencies(gearbox.methods(gearbox.reading(rpm, none))).starts_with("part")
   expect report.warnings(gearbox).lines().all(line => line == "" or line.starts_with("Check"))
 }
 

@@ -1,7 +1,7 @@
 // What each method blames a peak on, and whether that's changed or ambiguous.
 import ./fraction { Fraction }
 import ./matching { Criteria, Match, can_fit }
-import ./signals { Part, Signal }
+import ./signals { Methods, Part, Signal }
 
 // One method's answer.
 pub data Finding { matches: List<Match>, is_ambiguous: Bool }
@@ -25,11 +25,11 @@ pub spec fn Finding.blames(self, part: Part) -> Bool {
   any found in @matches { found.signal.part == part }
 }
 
-pub fn Label.of(peak: Fraction, exact: [Signal], rounded: [Signal]?, criteria: Criteria) -> Label {
-  claim result.by_exact.is_right(exact, peak, criteria)
-  claim if rounded is some(signals) {
+pub fn Label.of(peak: Fraction, methods: Methods, criteria: Criteria) -> Label {
+  claim result.by_exact.is_right(methods.exact_signals, peak, criteria)
+  claim if methods.old_signals is some(old_signals) {
     result.by_old is some(by_old)
-      and by_old.is_right(signals, peak, criteria)
+      and by_old.is_right(old_signals, peak, criteria)
       and result.is_changed
         == any part: Part { by_old.blames(part) != result.by_exact.blames(part) }
   } else {
@@ -41,9 +41,9 @@ pub fn Label.of(peak: Fraction, exact: [Signal], rounded: [Signal]?, criteria: C
     == (result.by_exact.matches.is_empty()
       and not (result.by_old is some(by_old) and by_old.matches.size > 0))
 
-  by_exact = Finding.of(peak, exact, criteria)
-  signals = rounded else return Label { by_exact, by_old: none, is_changed: false }
-  by_old = Finding.of(peak, signals, criteria)
+  by_exact = Finding.of(peak, methods.exact_signals, criteria)
+  old_signals = methods.old_signals else return Label { by_exact, by_old: none, is_changed: false }
+  by_old = Finding.of(peak, old_signals, criteria)
   is_changed = by_old.blames_more_than(by_exact) or by_exact.blames_more_than(by_old)
   Label { by_exact, by_old, is_changed }
 }

@@ -14,8 +14,9 @@ const criteria = Criteria {
   harmonics: 1,
 }
 
-fn verdict(rounded: Str, exact: Str) -> Text {
-  label = Label.of(Fraction.whole(100), signals_from(exact), signals_from(rounded), criteria)
+fn verdict(by_old: Str, by_exact: Str) -> Text {
+  methods = Methods { exact_signals: signals_from(by_exact), old_signals: signals_from(by_old) }
+  label = Label.of(Fraction.whole(100), methods, criteria)
   flags = [
     ("changed", label.is_changed),
     ("ambiguous", label.is_ambiguous()),
@@ -38,12 +39,14 @@ test verdict {
 }
 
 test "nothing has changed if the old method doesn't apply" {
-  label = Label.of(Fraction.whole(100), signals_from("a b"), none, criteria)
+  methods = Methods { exact_signals: signals_from("a b"), old_signals: none }
+  label = Label.of(Fraction.whole(100), methods, criteria)
   expect not label.is_changed and label.is_ambiguous() and label.by_old is none
 }
 
 test "a shaft and a bearing that have the same name are different parts" {
   var both = signals_from("a a")
   both[1].part.kind = :shaft
-  expect Label.of(Fraction.whole(100), both, both, criteria).is_ambiguous()
+  methods = Methods { exact_signals: both, old_signals: both }
+  expect Label.of(Fraction.whole(100), methods, criteria).is_ambiguous()
 }

@@ -1,26 +1,19 @@
 // The text that `label` prints.
 import unicode
-import ./gearbox { Gearbox }
 import ./label { Finding, Label }
 import ./matching { Criteria, Harmonic, Match, Sideband }
 import ./measurements { Peak }
 import ./report { no_old_method, places }
 import ./sideband_tally { Centre, Family, Tally, counts }
-import ./signals { Signal }
-import ./speeds { Reading }
+import ./signals { Methods }
 
-pub fn labels(gearbox: Gearbox, reading: Reading, peaks: [Peak], criteria: Criteria) -> Text {
-  // The report begins with the entries for these peaks, by this gearbox's signals at this speed.
+pub fn labels(methods: Methods, peaks: [Peak], criteria: Criteria) -> Text {
+  // The report begins with the entries for these peaks, by these methods.
   claim if succeeds {
-    last entries(given_peaks, exact, rounded, given_criteria) returned listed
+    last entries(given_peaks, given_methods, given_criteria) returned listed
       and given_peaks == peaks
       and given_criteria == criteria
-      and (any Gearbox.exact_signals(source, speed) returned signals {
-        identical(source, gearbox) and identical(speed, reading) and signals == exact
-      })
-      and (any Gearbox.old_signals(source, speed) returned signals {
-        identical(source, gearbox) and identical(speed, reading) and signals == rounded
-      })
+      and given_methods == methods
       and result.starts_with(listed.text)
   }
 
@@ -28,24 +21,24 @@ pub fn labels(gearbox: Gearbox, reading: Reading, peaks: [Peak], criteria: Crite
   claim if criteria.sidebands == 0 {
     sideband_table never called
   } else if succeeds {
-    last entries(_, _, rounded, _) returned listed
+    last entries(_, _, _) returned listed
       and last sideband_table(tallied, has_old_method) returned table
       and identical(tallied, listed)
-      and has_old_method == (rounded is not none)
+      and has_old_method == (methods.old_signals is not none)
       and result.bytes.starts_with(listed.text.bytes + table.bytes)
   }
 
-  exact_signals = gearbox.exact_signals(reading)
-  old_signals = gearbox.old_signals(reading)
-  listed = entries(peaks, exact_signals, old_signals, criteria)
+  listed = entries(peaks, methods, criteria)
   Entries { text, changed, ambiguous, unidentified, .. } = listed
   var output = text
-  if criteria.sidebands > 0 { output.add(sideband_table(listed, old_signals is not none)) }
+  if criteria.sidebands > 0 {
+    output.add(sideband_table(listed, methods.old_signals is not none))
+  }
 
-  changes = if old_signals is none { "" } else { "{changed} changed, " }
+  changes = if methods.old_signals is none { "" } else { "{changed} changed, " }
   total = peaks.size.with_noun("peak", "peaks")
   output.add("{total}: {changes}{ambiguous} ambiguous, {unidentified} unidentified\n")
-  if old_signals is none { output.add(no_old_method) }
+  if methods.old_signals is none { output.add(no_old_method) }
   output
 }
 
@@ -59,27 +52,21 @@ data Entries {
   by_old: Tally,
 }
 
-fn entries(peaks: [Peak], exact: [Signal], rounded: [Signal]?, criteria: Criteria) -> Entries {
+fn entries(peaks: [Peak], methods: Methods, criteria: Criteria) -> Entries {
   // Each peak has one entry, in order, and each total counts the peaks that have its verdict.
   claim result.text.bytes
-    == peaks.flat_map(peak => entry(peak, Label.of(peak.hertz, exact, rounded, criteria)).bytes)
-  claim result.changed
-    == peaks.count(peak => Label.of(peak.hertz, exact, rounded, criteria).is_changed)
+    == peaks.flat_map(peak => entry(peak, Label.of(peak.hertz, methods, criteria)).bytes)
+  claim result.changed == peaks.count(peak => Label.of(peak.hertz, methods, criteria).is_changed)
   claim result.ambiguous
-    == peaks.count(peak => Label.of(peak.hertz, exact, rounded, criteria).is_ambiguous())
+    == peaks.count(peak => Label.of(peak.hertz, methods, criteria).is_ambiguous())
   claim result.unidentified
-    == peaks.count(peak => Label.of(peak.hertz, exact, rounded, criteria).is_unidentified())
+    == peaks.count(peak => Label.of(peak.hertz, methods, criteria).is_unidentified())
 
   // A method's tally has just the sidebands that count for some peak, wherever that is in the list.
   claim every centre: Centre {
     every offset: Int {
       result.by_exact.has(centre, offset) == any peak in peaks {
-        counts(
-          peak.hertz,
-          Label.of(peak.hertz, exact, rounded, criteria).by_exact.matches,
-          centre,
-          offset,
-        )
+        counts(peak.hertz, Label.of(peak.hertz, methods, criteria).by_exact.matches, centre, offset)
       }
     }
   }
@@ -87,7 +74,7 @@ fn entries(peaks: [Peak], exact: [Signal], rounded: [Signal]?, criteria: Criteri
   claim every centre: Centre {
     every offset: Int {
       result.by_old.has(centre, offset) == any peak in peaks {
-        Label.of(peak.hertz, exact, rounded, criteria).by_old is some(by_old)
+        Label.of(peak.hertz, methods, criteria).by_old is some(by_old)
           and counts(peak.hertz, by_old.matches, centre, offset)
       }
     }
@@ -95,7 +82,7 @@ fn entries(peaks: [Peak], exact: [Signal], rounded: [Signal]?, criteria: Criteri
 
   var all = Entries { by_exact: Tally.new(), by_old: Tally.new() }
   for peak in peaks {
-    label = Label.of(peak.hertz, exact, rounded, criteria)
+    label = Label.of(peak.hertz, methods, criteria)
     if label.is_changed { all.changed += 1 }
     if label.is_ambiguous() { all.ambiguous += 1 }
     if label.is_unidentified() { all.unidentified += 1 }

@@ -8,6 +8,7 @@ import ./lines { Refusal }
 import ./matching { Criteria, Harmonic, Reach }
 import ./measurements { Peak, Rpm, WrittenTolerance }
 import ./report
+import ./signals { Methods }
 
 // Works out a gearbox's exact speed ratios, and which parts its vibration comes from.
 type Command =
@@ -101,6 +102,13 @@ fn read_peaks(file: cli.FileOrDash) -> List<Peak> {
   }
 }
 
+// Whether these are the gearbox's signals, at the speed that the options give.
+spec fn are_from(methods: Methods, gearbox: Gearbox, rpm: Rpm, at: Text?) -> Bool {
+  last Gearbox.methods(source, reading) returned found
+    and gearbox.reading(rpm, at) returns given
+    and identical((source, reading, found), (gearbox, given, methods))
+}
+
 fn run(command: Command) {
   // It prints the command's report on the command's own files and options, and then the warnings.
   claim if succeeds {
@@ -111,15 +119,14 @@ fn run(command: Command) {
         :ratios(train) => last report.ratios(source) returned listing
           and identical((train_file, source), (train, gearbox))
           and io.printed() == listing.bytes + warnings.bytes
-        :frequencies(train, running) => last report.frequencies(source, reading) returned listing
-          and gearbox.reading(running.rpm, running.at) returns given
-          and identical((train_file, source, reading), (train, gearbox, given))
+        :frequencies(train, running) => last report.frequencies(methods) returned listing
+          and identical(train_file, train)
+          and are_from(methods, gearbox, running.rpm, running.at)
           and io.printed() == listing.bytes + warnings.bytes
         :label(train, peaks, labeling) => last read_peaks(peaks_file) returned measured
-          and last label_report.labels(source, reading, labeled, criteria) returned listing
+          and last label_report.labels(methods, labeled, criteria) returned listing
           and identical((train_file, peaks_file), (train, peaks))
-          and gearbox.reading(labeling.rpm, labeling.at) returns given
-          and identical((source, reading), (gearbox, given))
+          and are_from(methods, gearbox, labeling.rpm, labeling.at)
           and labeled == measured
           and criteria.tolerance == labeling.tolerance.value
           and criteria.harmonics == labeling.harmonics
@@ -140,7 +147,7 @@ fn run(command: Command) {
   listing = match command {
     :ratios(_) => report.ratios(gearbox)
     :frequencies(_, running) =>
-      report.frequencies(gearbox, gearbox.reading(running.rpm, running.at))
+      report.frequencies(gearbox.methods(gearbox.reading(running.rpm, running.at)))
     :label(_, peaks, labeling) => {
       criteria = Criteria {
         tolerance: labeling.tolerance.value,
@@ -149,7 +156,8 @@ fn run(command: Command) {
       }
 
       reading = gearbox.reading(labeling.rpm, labeling.at)
-      label_report.labels(gearbox, reading, read_peaks(peaks), criteria)
+      measured = read_peaks(peaks)
+      label_report.labels(gearbox.methods(reading), measured, criteria)
     }
   } catch Refusal(e) {
     fail Failure { exit_code: wrong_option, message: "--at: {e.message}" }

@@ -2,8 +2,8 @@
 import unicode
 import ./fraction { Fraction }
 import ./gearbox { Gearbox }
+import ./signals { Methods }
 import ./slips { Slip, slips_in }
-import ./speeds { Reading }
 import ./train { housing }
 
 pub const places = 4
@@ -55,18 +55,17 @@ pub fn ratios(gearbox: Gearbox) -> Text {
   unicode.format_table(rows, [:left, :left, :right, :right])
 }
 
-pub fn frequencies(gearbox: Gearbox, reading: Reading) -> Text {
-  old_signals = gearbox.old_signals(reading)
+pub fn frequencies(methods: Methods) -> Text {
+  Methods { exact_signals, old_signals } = methods
   var rows: List<List<Text>> = [["part", "cause", "exact Hz"]]
   if old_signals is not none { rows[0].append(["old Hz", "old error"]) }
 
-  for signal in gearbox.exact_signals(reading) {
+  for signal in exact_signals {
     var row: List<Text> = ["{signal.part}", signal.cause, signal.hertz.to_fixed(places)]
-    if old_signals is some(known)
-        and known.first_where(other => other.part == signal.part and other.cause == signal.cause)
-          is some(rounded) {
-      row.push(rounded.hertz.to_fixed(places))
-      if not signal.hertz.is_zero() { row.push(percent_error(rounded.hertz, signal.hertz)) }
+    if old_signals?.first_where(other => other.part == signal.part and other.cause == signal.cause)
+        is some(old_signal) {
+      row.push(old_signal.hertz.to_fixed(places))
+      if not signal.hertz.is_zero() { row.push(percent_error(old_signal.hertz, signal.hertz)) }
     }
 
     rows.push(row)

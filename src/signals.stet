@@ -24,6 +24,10 @@ pub data Signal { part: Part, cause: Text, hertz: Fraction, sidebands: Sidebands
 // `cause` names the centre.
 pub data Sidebands { cause: Text, centre: Fraction, spacing: Fraction }
 
+// Each method's signals for one train at one speed. The old method has none for a train that
+// doesn't have its layout.
+pub data Methods { exact_signals: List<Signal>, old_signals: List<Signal>? }
+
 // A solved train, with its input turning `input_hertz` times a second.
 pub data Running { shafts: [Shaft], speeds: read Speeds, input_hertz: read Fraction }
 
