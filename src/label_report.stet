@@ -1,97 +1,38 @@
 // The text that `label` prints.
 import unicode
 import ./label { Finding, Label }
-import ./matching { Criteria, Harmonic, Match, Sideband }
+import ./matching { Harmonic, Match, Sideband }
 import ./measurements { Peak }
 import ./report { no_old_method, places }
-import ./sideband_tally { Centre, Family, Tally, counts }
-import ./signals { Methods }
+import ./sideband_tally { Family, Tally }
+import ./survey { Survey, Tallies, Totals }
 
-pub fn labels(methods: Methods, peaks: [Peak], criteria: Criteria) -> Text {
-  // The report begins with the entries for these peaks, by these methods.
-  claim if succeeds {
-    last entries(given_peaks, given_methods, given_criteria) returned listed
-      and given_peaks == peaks
-      and given_criteria == criteria
-      and given_methods == methods
-      and result.starts_with(listed.text)
+pub fn text(survey: Survey) -> Text {
+  // It has each entry, in order, then any table of sidebands, and then the summary.
+  spec entries = survey.entries.flat_map(each => entry(each.peak, each.label).bytes)
+  claim if survey.tallies is some(tallies) {
+    last sideband_table(given) returned table
+      and identical(given, tallies)
+      and result.bytes == entries + table.bytes + summary(survey).bytes
+  } else {
+    sideband_table never called and result.bytes == entries + summary(survey).bytes
   }
 
-  // If sidebands were asked for, the table of those that count comes next.
-  claim if criteria.sidebands == 0 {
-    sideband_table never called
-  } else if succeeds {
-    last entries(_, _, _) returned listed
-      and last sideband_table(tallied, has_old_method) returned table
-      and identical(tallied, listed)
-      and has_old_method == (methods.old_signals is not none)
-      and result.bytes.starts_with(listed.text.bytes + table.bytes)
-  }
-
-  listed = entries(peaks, methods, criteria)
-  Entries { text, changed, ambiguous, unidentified, .. } = listed
-  var output = text
-  if criteria.sidebands > 0 {
-    output.add(sideband_table(listed, methods.old_signals is not none))
-  }
-
-  changes = if methods.old_signals is none { "" } else { "{changed} changed, " }
-  total = peaks.size.with_noun("peak", "peaks")
-  output.add("{total}: {changes}{ambiguous} ambiguous, {unidentified} unidentified\n")
-  if methods.old_signals is none { output.add(no_old_method) }
+  var output = ""
+  for each in survey.entries { output.add(entry(each.peak, each.label)) }
+  if survey.tallies is some(tallies) { output.add(sideband_table(tallies)) }
+  output.add(summary(survey))
   output
 }
 
-// What's printed for a list of peaks, how many have each verdict, and which sidebands count.
-data Entries {
-  text: Text = "",
-  changed: Int = 0,
-  ambiguous: Int = 0,
-  unidentified: Int = 0,
-  by_exact: Tally,
-  by_old: Tally,
-}
-
-fn entries(peaks: [Peak], methods: Methods, criteria: Criteria) -> Entries {
-  // Each peak has one entry, in order, and each total counts the peaks that have its verdict.
-  claim result.text.bytes
-    == peaks.flat_map(peak => entry(peak, Label.of(peak.hertz, methods, criteria)).bytes)
-  claim result.changed == peaks.count(peak => Label.of(peak.hertz, methods, criteria).is_changed)
-  claim result.ambiguous
-    == peaks.count(peak => Label.of(peak.hertz, methods, criteria).is_ambiguous())
-  claim result.unidentified
-    == peaks.count(peak => Label.of(peak.hertz, methods, criteria).is_unidentified())
-
-  // A method's tally has just the sidebands that count for some peak, wherever that is in the list.
-  claim every centre: Centre {
-    every offset: Int {
-      result.by_exact.has(centre, offset) == any peak in peaks {
-        counts(peak.hertz, Label.of(peak.hertz, methods, criteria).by_exact.matches, centre, offset)
-      }
-    }
+fn summary(survey: Survey) -> Text {
+  Totals { changed, ambiguous, unidentified } = survey.totals
+  peaks = survey.entries.size.with_noun("peak", "peaks")
+  if survey.has_old_method {
+    "{peaks}: {changed} changed, {ambiguous} ambiguous, {unidentified} unidentified\n"
+  } else {
+    "{peaks}: {ambiguous} ambiguous, {unidentified} unidentified\n{no_old_method}"
   }
-
-  claim every centre: Centre {
-    every offset: Int {
-      result.by_old.has(centre, offset) == any peak in peaks {
-        Label.of(peak.hertz, methods, criteria).by_old is some(by_old)
-          and counts(peak.hertz, by_old.matches, centre, offset)
-      }
-    }
-  }
-
-  var all = Entries { by_exact: Tally.new(), by_old: Tally.new() }
-  for peak in peaks {
-    label = Label.of(peak.hertz, methods, criteria)
-    if label.is_changed { all.changed += 1 }
-    if label.is_ambiguous() { all.ambiguous += 1 }
-    if label.is_unidentified() { all.unidentified += 1 }
-    all.by_exact.add(peak.hertz, label.by_exact.matches)
-    if label.by_old is some(by_old) { all.by_old.add(peak.hertz, by_old.matches) }
-    all.text.add(entry(peak, label))
-  }
-
-  all
 }
 
 fn entry(peak: Peak, label: Label) -> Text {
@@ -179,20 +120,20 @@ fn finding_rows(method: Str, finding: Finding) -> List<List<Text>> {
   })
 }
 
-fn sideband_table(listed: Entries, has_old_method: Bool) -> Text {
+fn sideband_table(tallies: Tallies) -> Text {
   // It has the old method's rows, if that applies, and then the exact method's.
   claim last unicode.format_table(rows, _) returned listing
     and result.bytes == "Sidebands on both sides:\n".bytes + listing.bytes + ['\n']
     and rows
-      == if has_old_method {
-        family_rows("  old", listed.by_old) + family_rows("  exact", listed.by_exact)
+      == if tallies.by_old is some(by_old) {
+        family_rows("  old", by_old) + family_rows("  exact", tallies.by_exact)
       } else {
-        family_rows("  exact", listed.by_exact)
+        family_rows("  exact", tallies.by_exact)
       }
 
   var rows = List<List<Text>>()
-  if has_old_method { rows.append(family_rows("  old", listed.by_old)) }
-  rows.append(family_rows("  exact", listed.by_exact))
+  if tallies.by_old is some(by_old) { rows.append(family_rows("  old", by_old)) }
+  rows.append(family_rows("  exact", tallies.by_exact))
   "Sidebands on both sides:\n{unicode.format_table(rows, [:left, :left, :left, :left])}\n"
 }
 

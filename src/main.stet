@@ -9,6 +9,7 @@ import ./matching { Criteria, Harmonic, Reach }
 import ./measurements { Peak, Rpm, WrittenTolerance }
 import ./report
 import ./signals { Methods }
+import ./survey { Survey }
 
 // Works out a gearbox's exact speed ratios, and which parts its vibration comes from.
 type Command =
@@ -124,7 +125,9 @@ fn run(command: Command) {
           and are_from(methods, gearbox, running.rpm, running.at)
           and io.printed() == listing.bytes + warnings.bytes
         :label(train, peaks, labeling) => last read_peaks(peaks_file) returned measured
-          and last label_report.labels(methods, labeled, criteria) returned listing
+          and last Survey.of(labeled, methods, criteria) returned survey
+          and last label_report.text(reported) returned listing
+          and identical(reported, survey)
           and identical((train_file, peaks_file), (train, peaks))
           and are_from(methods, gearbox, labeling.rpm, labeling.at)
           and labeled == measured
@@ -157,7 +160,7 @@ fn run(command: Command) {
 
       reading = gearbox.reading(labeling.rpm, labeling.at)
       measured = read_peaks(peaks)
-      label_report.labels(gearbox.methods(reading), measured, criteria)
+      label_report.text(Survey.of(measured, gearbox.methods(reading), criteria))
     }
   } catch Refusal(e) {
     fail Failure { exit_code: wrong_option, message: "--at: {e.message}" }
