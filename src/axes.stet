@@ -1,6 +1,6 @@
 // Which shaft a mesh has to be seen from, and how many gears take part in it. The claims of the
 // parser and of the frequencies are in these terms, and none of this runs.
-import ./train { Bearing, Gear, Mesh, Shaft, housing }
+import ./train { Bearing, Gear, Mesh, Shaft, Train, housing }
 
 // The housing comes first, and every other shaft comes after its carrier.
 pub spec fn are_in_order(shafts: [Shaft]) -> Bool {
@@ -38,6 +38,11 @@ pub spec fn has_right_frame(shafts: [Shaft], mesh: Mesh) -> Bool {
   mesh.first.shaft < shafts.size
     and mesh.second.shaft < shafts.size
     and holds_axes(shafts, mesh.frame, mesh.first.shaft, mesh.second.shaft)
+}
+
+// The parser only makes trains like this.
+pub spec fn is_well_formed(train: Train) -> Bool {
+  are_in_order(train.shafts) and every mesh in train.meshes { has_right_frame(train.shafts, mesh) }
 }
 
 // How many of this gear take part in a mesh. Only one can be on the frame's own axis, however many

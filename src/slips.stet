@@ -1,7 +1,7 @@
 // Finds what looks like a slip in a train's declaration. The train is still solved as declared.
 import math { pi }
-import ./axes { are_in_order, has_right_frame }
-import ./contacts { circles, contacts_in }
+import ./axes { is_well_formed }
+import ./contacts { Contacts, is_ring, is_sun }
 import ./old_module { Geometry }
 import ./tooth_counts { Stage, doubtful_stages }
 import ./train { Bearing, Gear, Shaft, Train }
@@ -17,13 +17,12 @@ pub type Slip =
   | crowded(Bearing)
 
 pub fn slips_in(train: Train) -> List<Slip> {
-  proved require are_in_order(train.shafts),
-    every mesh in train.meshes { has_right_frame(train.shafts, mesh) }
+  proved require is_well_formed(train)
 
   // The tooth counts come first. Each other kind has just the parts that its rule picks out, once
   // each and in the order that they were declared.
   claim result
-    == doubtful_stages(train).map(stage => Slip.tooth_counts(stage))
+    == doubtful_stages(Contacts.of(train)).map(stage => Slip.tooth_counts(stage))
       + train.gears.filter(gear => is_large_sun(train, gear)).map(gear => Slip.large_sun(gear))
       + train.gears.filter(gear => is_unmeshed(train, gear)).map(gear => Slip.unmeshed(gear))
       + range_list(0, train.shafts.size)
@@ -33,17 +32,14 @@ pub fn slips_in(train: Train) -> List<Slip> {
         .filter(bearing => is_crowded(bearing.geometry))
         .map(bearing => Slip.crowded(bearing))
 
-  doubtful_stages(train).map(stage => Slip.tooth_counts(stage))
-    + large_suns(train).map(gear => Slip.large_sun(gear))
+  contacts = Contacts.of(train)
+  doubtful_stages(contacts).map(stage => Slip.tooth_counts(stage))
+    + large_suns(contacts).map(gear => Slip.large_sun(gear))
     + unmeshed_gears(train).map(gear => Slip.unmeshed(gear))
-    + lone_planets(train).map(id => Slip.lone_planet(train.shafts[id]))
+    + lone_planets(contacts).map(id => Slip.lone_planet(train.shafts[id]))
     + train.bearings
       .filter(bearing => is_crowded(bearing.geometry))
       .map(bearing => Slip.crowded(bearing))
-}
-
-spec fn is_sun(train: Train, gear: Gear, planet: Gear) -> Bool {
-  not gear.is_internal and circles(train, planet, gear)
 }
 
 // Whether it has over 4 teeth more than another sun of the same planet, as a ring does that isn't
@@ -56,16 +52,13 @@ spec fn is_large_sun(train: Train, gear: Gear) -> Bool {
   }
 }
 
-fn large_suns(train: Train) -> List<Gear> {
-  proved require are_in_order(train.shafts),
-    every mesh in train.meshes { has_right_frame(train.shafts, mesh) }
+fn large_suns(contacts: Contacts) -> List<Gear> {
+  claim result == contacts.train.gears.filter(gear => is_large_sun(contacts.train, gear))
 
-  claim result == train.gears.filter(gear => is_large_sun(train, gear))
-
-  suns = contacts_in(train).filter(contact => not contact.central.is_internal)
-  large = suns.filter(own => suns.any(other => {
-    own.central.teeth - other.central.teeth > sun_allowance and other.planet == own.planet
-  }))
+  train = contacts.train
+  large = contacts.with_suns.filter(own => {
+    contacts.suns_of(own.planet).any(other => own.central.teeth - other.teeth > sun_allowance)
+  })
 
   prove every contact in large { is_large_sun(train, contact.central) }
   prove every gear in train.gears {
@@ -101,25 +94,19 @@ fn unmeshed_gears(train: Train) -> List<Gear> {
 spec fn is_lone_planet(train: Train, shaft: Int) -> Bool {
   train.shafts.get(shaft)?.copies == 1 and any planet: Gear {
     planet.shaft == shaft
-      and (any ring: Gear { ring.is_internal and circles(train, planet, ring) })
+      and (any ring: Gear { is_ring(train, ring, planet) })
       and any sun: Gear { is_sun(train, sun, planet) }
   }
 }
 
-fn lone_planets(train: Train) -> List<Int> {
-  proved require are_in_order(train.shafts),
-    every mesh in train.meshes { has_right_frame(train.shafts, mesh) }
+fn lone_planets(contacts: Contacts) -> List<Int> {
+  claim result
+    == range_list(0, contacts.train.shafts.size).filter(id => is_lone_planet(contacts.train, id))
 
-  claim result == range_list(0, train.shafts.size).filter(id => is_lone_planet(train, id))
-
-  contacts = contacts_in(train)
-  between = contacts.filter(
-    outer => outer.central.is_internal and contacts.any(inner => {
-      not inner.central.is_internal and inner.planet == outer.planet
-    })
-  )
+  train = contacts.train
+  between = contacts.with_rings.filter(contact => not contacts.suns_of(contact.planet).is_empty())
   prove every contact in between {
-    circles(train, contact.planet, contact.central)
+    is_ring(train, contact.central, contact.planet)
       and any sun: Gear { is_sun(train, sun, contact.planet) }
   }
 

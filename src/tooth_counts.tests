@@ -2,7 +2,7 @@ import ./train_file
 
 // The ring, planet and sun of each doubtful stage.
 fn doubted(text: Str) -> List<Text> {
-  doubtful_stages(train_file.parse(text))
+  doubtful_stages(Contacts.of(train_file.parse(text)))
     .map(stage => "{stage.ring.name} {stage.planet.name} {stage.sun.name}")
 }
 
