@@ -13,45 +13,42 @@ import ./survey { Survey }
 
 // Works out a gearbox's exact speed ratios, and which parts its vibration comes from.
 type Command =
-  | ratios(train: cli.File)  // print each shaft's exact speed ratio
-  | frequencies(train: cli.File, Running)  // print each part's frequencies by both methods
-  | label(train: cli.File, peaks: cli.FileOrDash, Labeling)  // blame each peak by both methods
+  // print each shaft's exact speed ratio
+  | ratios(train: cli.File)
+  // print each part's frequencies by both methods
+  | frequencies(train: cli.File, SpeedOptions)
+  // blame each peak by both methods
+  | label(train: cli.File, peaks: cli.FileOrDash, SpeedOptions, LabelOptions)
 
-data Running {
+data SpeedOptions {
   rpm: Rpm,   // the speed of the input shaft, or of the one that --at names
   at: Text?,  // the shaft whose speed in the housing was measured
 }
 
-data Labeling {
-  rpm: Rpm,                     // the speed of the input shaft, or of the one that --at names
-  at: Text?,                    // the shaft whose speed in the housing was measured
+data LabelOptions {
   tolerance: WrittenTolerance,  // how far off a peak a part may be, as in 0.5% or 0.1Hz
   harmonics: Harmonic = 1,      // also try each frequency's multiples, up to N
   sidebands: Reach = 0,         // also try up to N sidebands on each side of a centre
 }
 
 Command is cli.Cli
-Running is cli.Cli { rpm as "--rpm N", at as "--at SHAFT" }
+SpeedOptions is cli.Cli { rpm as "--rpm N", at as "--at SHAFT" }
 
-Labeling is cli.Cli {
-  rpm as "--rpm N",
-  at as "--at SHAFT",
-  tolerance as "--tolerance T",
-  harmonics as "--harmonics N",
-  sidebands as "--sidebands N"
+LabelOptions is cli.Cli {
+  tolerance as "--tolerance T", harmonics as "--harmonics N", sidebands as "--sidebands N"
 }
 
 fn Command.train(self) -> cli.File {
   match self {
-    :ratios(train) | :frequencies(train, _) | :label(train, _, _) => train
+    :ratios(train) | :frequencies(train, _) | :label(train, _, _, _) => train
   }
 }
 
 spec fn Command.names_a_shaft(self) -> Bool {
   match self {
     :ratios(_) => false
-    :frequencies(_, running) => running.at is not none
-    :label(_, _, labeling) => labeling.at is not none
+    :frequencies(_, speed) => speed.at is not none
+    :label(_, _, speed, _) => speed.at is not none
   }
 }
 
@@ -104,9 +101,9 @@ fn read_peaks(file: cli.FileOrDash) -> List<Peak> {
 }
 
 // Whether these are the gearbox's signals, at the speed that the options give.
-spec fn are_from(methods: Methods, gearbox: Gearbox, rpm: Rpm, at: Text?) -> Bool {
+spec fn are_from(methods: Methods, gearbox: Gearbox, speed: SpeedOptions) -> Bool {
   last Gearbox.methods(source, reading) returned found
-    and gearbox.reading(rpm, at) returns given
+    and gearbox.reading(speed.rpm, speed.at) returns given
     and identical((source, reading, found), (gearbox, given, methods))
 }
 
@@ -120,16 +117,16 @@ fn run(command: Command) {
         :ratios(train) => last report.ratios(source) returned listing
           and identical((train_file, source), (train, gearbox))
           and io.printed() == listing.bytes + warnings.bytes
-        :frequencies(train, running) => last report.frequencies(methods) returned listing
+        :frequencies(train, speed) => last report.frequencies(methods) returned listing
           and identical(train_file, train)
-          and are_from(methods, gearbox, running.rpm, running.at)
+          and are_from(methods, gearbox, speed)
           and io.printed() == listing.bytes + warnings.bytes
-        :label(train, peaks, labeling) => last read_peaks(peaks_file) returned measured
+        :label(train, peaks, speed, labeling) => last read_peaks(peaks_file) returned measured
           and last Survey.of(labeled, methods, criteria) returned survey
           and last label_report.text(reported) returned listing
           and identical(reported, survey)
           and identical((train_file, peaks_file), (train, peaks))
-          and are_from(methods, gearbox, labeling.rpm, labeling.at)
+          and are_from(methods, gearbox, speed)
           and labeled == measured
           and criteria.tolerance == labeling.tolerance.value
           and criteria.harmonics == labeling.harmonics
@@ -149,20 +146,22 @@ fn run(command: Command) {
   gearbox = read_gearbox(command.train())
   listing = match command {
     :ratios(_) => report.ratios(gearbox)
-    :frequencies(_, running) =>
-      report.frequencies(gearbox.methods(gearbox.reading(running.rpm, running.at)))
-    :label(_, peaks, labeling) => {
+    :frequencies(_, speed) =>
+      report.frequencies(gearbox.methods(gearbox.reading(speed.rpm, speed.at)))
+    :label(_, peaks, speed, labeling) => {
       criteria = Criteria {
         tolerance: labeling.tolerance.value,
         harmonics: labeling.harmonics,
         sidebands: labeling.sidebands,
       }
 
-      reading = gearbox.reading(labeling.rpm, labeling.at)
+      reading = gearbox.reading(speed.rpm, speed.at)
       measured = read_peaks(peaks)
       label_report.text(Survey.of(measured, gearbox.methods(reading), criteria))
     }
   } catch Refusal(e) {
+    // This can only be about `--at`, as the claim on failures proves. The readers turn a file's
+    // Refusal into a Failure, and `reading` and `methods` only refuse a shaft that was named.
     fail Failure { exit_code: wrong_option, message: "--at: {e.message}" }
   }
 

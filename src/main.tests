@@ -1541,3 +1541,18 @@ test "--at is looked up before the peaks are read, and the old method comes afte
       == stopped(1, "-: line 1: a peak must be a number of hertz above 0")
   })
 }
+
+test "label's help has the options for the speed, and then its own" with scenarios {
+  with_tool(() => {
+    expect run_command("label --help") == printed("""
+      usage: gearfreq label [options] TRAIN PEAKS
+      blame each peak by both methods
+        --rpm N        the speed of the input shaft, or of the one that --at names (required)
+        --at SHAFT     the shaft whose speed in the housing was measured
+        --tolerance T  how far off a peak a part may be, as in 0.5% or 0.1Hz (required)
+        --harmonics N  also try each frequency's multiples, up to N (at least 1) (1 by default)
+        --sidebands N  also try up to N sidebands on each side of a centre (0 to 20) (0 by default)
+        -h, --help
+      """)
+  })
+}
