@@ -101,7 +101,7 @@ pub fn solve(train: Train) -> Speeds {
   }
 
   shaft_count = train.shafts.size
-  var freedoms = unmeshed(shaft_count)
+  var freedoms = each_shaft_alone(shaft_count)
   for at, mesh in train.meshes {
     // The freedoms describe every motion that the meshes so far allow, and no other.
     invariant is_basis(freedoms, shaft_count, train.meshes[..at])
@@ -140,7 +140,7 @@ pub fn solve(train: Train) -> Speeds {
 }
 
 // Before any gears mesh, each shaft but the housing can turn alone.
-fn unmeshed(shaft_count: Size) -> List<Freedom> {
+fn each_shaft_alone(shaft_count: Size) -> List<Freedom> {
   require shaft_count >= 1
 
   claim is_basis(result, shaft_count, [])

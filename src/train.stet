@@ -79,13 +79,14 @@ pub fn common_frame(shafts: [Shaft], a: ShaftId, b: ShaftId) -> ShaftId? {
       and if carrier_of(shafts, a) == housing { frame == carrier_of(shafts, b) }
   }
 
-  if stands_still_in(shafts, b, shafts[a].carrier) { return shafts[a].carrier }
-  if stands_still_in(shafts, a, shafts[b].carrier) { return shafts[b].carrier }
+  if axis_is_fixed_in(shafts, b, shafts[a].carrier) { return shafts[a].carrier }
+  if axis_is_fixed_in(shafts, a, shafts[b].carrier) { return shafts[b].carrier }
   none
 }
 
-// A shaft that meshes with a carrier's planets, as a sun or a ring does, shares the carrier's axis.
-fn stands_still_in(shafts: [Shaft], shaft: ShaftId, frame: ShaftId) -> Bool {
+// Whether a gear on `shaft` keeps its axis in one place, as seen from `frame`. One that meshes with
+// a carrier's planets, as a sun or a ring does, shares the carrier's axis.
+fn axis_is_fixed_in(shafts: [Shaft], shaft: ShaftId, frame: ShaftId) -> Bool {
   support = shafts[frame].carrier
   shafts[shaft].carrier == frame or shafts[shaft].carrier == support or shaft == support
 }
