@@ -2,12 +2,20 @@ import ./train_file
 
 const turbine: Str = embed "../examples/turbine.train"
 
-fn both_methods(text: Str) -> (List<Signal>, List<Signal>) {
+// The old method's signals and then the exact method's, with the shaft named `at` turning at 1 Hz.
+fn both_methods(text: Str, at: Str = "rotor") -> (List<Signal>, List<Signal>) {
   parsed = train_file.parse(text)
   layout = parsed.old_layout else panic("the test declares one")
-  (solved, hertz) = (speeds.solve(parsed), Fraction.whole(1))
-  reading = Reading { shaft: parsed.input, hertz }
-  (signals_of(parsed, solved, layout, reading), signals.exact(parsed, solved, hertz))
+  shaft = parsed.shafts.find_where(its => its.name == at) else panic("the test declares it")
+  (solved, reading) = (speeds.solve(parsed), Reading { shaft, hertz: Fraction.whole(1) })
+  old_signals = signals_of(parsed, solved, layout, reading)
+  (old_signals, signals.exact(parsed, solved, solved.input_hertz(reading)))
+}
+
+// The old method's speed for each of its shafts on its carrier.
+fn speeds_from(text: Str, at: Str) -> Text {
+  (old_signals, _) = both_methods(text, at)
+  old_signals[..5].map(signal => "{signal.hertz}").join(" ")
 }
 
 test "the old method multiplies ratios that have been rounded" {
@@ -116,16 +124,6 @@ test "a bearing that the old method doesn't know takes nothing from those after 
   (old_signals, _) = both_methods("{pump}bearing unknown on {unknown} {sizes}\n{last}")
   expect old_signals.count(signal => signal.part.name == "last") == 4
   expect old_signals == both_methods("{turbine}{last}").0
-}
-
-// The old method's speed for each of its shafts on its carrier, with the named one at 1 Hz.
-fn speeds_from(text: Str, name: Str) -> Text {
-  parsed = train_file.parse(text)
-  layout = parsed.old_layout else panic("the test declares one")
-  shaft = parsed.shafts.find_where(its => its.name == name) else panic("the test declares it")
-  found =
-    signals_of(parsed, speeds.solve(parsed), layout, Reading { shaft, hertz: Fraction.whole(1) })
-  found[..5].map(signal => "{signal.hertz}").join(" ")
 }
 
 test "the old method works back by its own rounded ratio in the housing" {

@@ -1,12 +1,21 @@
 import big { Integer }
 import ./train_file
 
-// The signals whose line begins with `start`, with the input at 2 Hz.
-fn listed(text: Str, start: Str) -> List<Text> {
+// The exact signals whose part and cause begin with `start`, with the input at 2 Hz.
+fn signals_of(text: Str, start: Str) -> List<Signal> {
   parsed = train_file.parse(text)
   exact(parsed, speeds.solve(parsed), Fraction.whole(2))
-    .map(signal => "{signal.part}, {signal.cause}: {signal.hertz}")
-    .filter(line => line.starts_with(start))
+    .filter(signal => "{signal.part}, {signal.cause}".starts_with(start))
+}
+
+fn listed(text: Str, start: Str) -> List<Text> {
+  signals_of(text, start).map(signal => "{signal.part}, {signal.cause}: {signal.hertz}")
+}
+
+fn spacings(text: Str, start: Str) -> List<Text> {
+  signals_of(text, start).filter_map(signal => signal.sidebands.map(its => {
+    "{signal.part}, {its.cause}: {its.centre} by {its.spacing}"
+  }))
 }
 
 // The sun turns at 10 Hz, which is 8 Hz against the carrier.
@@ -69,16 +78,6 @@ test "a bearing goes by the speed between its races" {
   outer = "bearing b, outer race (BPFO)"
   expect listed("{planetary}\nbearing b on planets {sizes}", outer) == ["{outer}: 64/3"]
   expect listed("{planetary}\nbearing b on sun in carrier {sizes}", outer) == ["{outer}: 32"]
-}
-
-// The centres and spacings whose line begins with `start`, with the input at 2 Hz.
-fn spacings(text: Str, start: Str) -> List<Text> {
-  parsed = train_file.parse(text)
-  exact(parsed, speeds.solve(parsed), Fraction.whole(2))
-    .filter_map(signal => signal.sidebands.map(its => {
-      "{signal.part}, {its.cause}: {its.centre} by {its.spacing}"
-    }))
-    .filter(line => line.starts_with(start))
 }
 
 test "a tooth spaces sidebands around each of its meshes, and no shaft or mesh has any" {

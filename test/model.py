@@ -249,6 +249,9 @@ def old_speeds(train, exact_speeds):
 def old_signals(train, rounded_speeds, input_hertz):
     """The exact method's formulas at rounded speeds, for the parts of the layout alone."""
     ring, planet, sun, low, middle_pinion, middle, high = train.layout
+
+    # The pump is outside the layout, so it has no rounded speed, but exact_signals needs one for
+    # every shaft. Any would do, since each signal that depends on it is left out below.
     speeds = rounded_speeds | {"pump": 0}
     signals = exact_signals(train, speeds, input_hertz)
 
