@@ -165,13 +165,25 @@ fn fitting_harmonic(hertz: Fraction, peak: Fraction, criteria: Criteria) -> Harm
   step = hertz.numerator.mul(peak.denominator)
   target = peak.numerator.mul(hertz.denominator)
   harmonic = nearest_multiple(step, target, criteria.harmonics)
-  gap = step.mul_int(harmonic).sub(target).abs()
+  gap = gap_between(step.mul_int(harmonic), target)
+
+  // Stating this keeps the proof's search short.
+  prove every other in 1..=criteria.harmonics {
+    gap.value() <= distance(rates.of(hertz).times(other), peak)
+  }
 
   if criteria.tolerance.allows(gap, target, peak.denominator, hertz.denominator) {
     harmonic
   } else {
     none
   }
+}
+
+// This runs for each signal at each peak, so it avoids the copy that `abs` would make.
+fn gap_between(a: Integer, b: Integer) -> Integer {
+  claim result.value() == (a.value() - b.value()).abs()
+
+  if a.compare(b) >= 0 { a.sub(b) } else { b.sub(a) }
 }
 
 // A sideband, and how far it is from a peak.
@@ -276,7 +288,7 @@ fn nearest_sideband(
     if offset == 0 { continue }
     shift = space.mul_int(offset)
     harmonic = nearest_above_zero(step, shift, target, criteria.harmonics) else continue
-    gap = step.mul_int(harmonic).add(shift).sub(target).abs()
+    gap = gap_between(step.mul_int(harmonic).add(shift), target)
     candidate = Candidate { harmonic, offset, gap }
     if nearest is some(best) and not candidate.beats(best) { continue }
     nearest = candidate
