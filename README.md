@@ -1,27 +1,61 @@
 # gearfreq
 
-Works out exact speed ratios for any declared gear train, including gears that orbit others, and the frequencies at which its parts vibrate. It labels a list of measured peaks by those and by the older C module in legacy/, which rounds its ratios and knows one layout. It reports the peaks that the two blame on different parts, and those that several parts fit.
+gearfreq helps wind turbine engineers tell which part of a gearbox is worn, from the frequencies at which it vibrates. You describe the gear train in one file and list the measured peaks in another, and it names the shafts, gears, meshes and bearings that fit each peak.
 
-## Running it
-Build it with `stet release -o out/gearfreq`, which needs a C compiler. Keep the folder out/ together.
+It does that by two methods, and reports where they disagree:
+- The **exact method** works out each shaft's speed as an exact fraction from the tooth counts. It handles any train that you declare, including gears that orbit others.
+- The **old method** uses the older C module in legacy/, which rounds each ratio to one decimal place. It knows one layout: a planetary stage with a fixed ring, followed by two parallel stages.
 
-    out/gearfreq ratios examples/differential.train
-    out/gearfreq frequencies examples/turbine.train --rpm 18
+Both use the C module's formulas for bearings.
+
+## Labeling peaks
+Build the program with `stet release -o out/gearfreq`, which needs a C compiler, and keep the folder out/ together. This command then labels five peaks from the example turbine:
+
     out/gearfreq label examples/turbine.train examples/turbine.peaks --rpm 18 --tolerance 0.25%
 
-The last prints five peaks. At this one, the old module would have blamed the wrong part:
+That prints:
+
+    4.24 Hz: identified
+      old    gear sun  tooth against planet  4.2300 Hz
+      exact  gear sun  tooth against planet  4.2429 Hz
+
+    65.4 Hz: changed, ambiguous by the exact method
+      old    nothing fits
+      exact  bearing middle  inner race (BPFI)  65.3295 Hz
+      exact  bearing high    roller (BSF)       65.4582 Hz
+
+    77 Hz: unidentified
+      old    nothing fits
+      exact  nothing fits
 
     140.2 Hz: changed
       old    mesh low-gear with middle-pinion  meshing            140.2200 Hz
       exact  bearing high                      outer race (BPFO)  140.2165 Hz
 
+    537.8 Hz: changed
+      old    nothing fits
+      exact  mesh middle-gear with high-pinion  meshing  537.8385 Hz
+
+    5 peaks: 3 changed, 1 ambiguous, 1 unidentified
+
+Each peak has an entry, which begins with its verdict. Each row below that gives a method, a part that it blames, the cause and the frequency that the method expects. At 140.2 Hz, for instance, the old method blames a mesh, while the exact one blames a bearing.
+
+| Verdict | Meaning |
+|-|-|
+| identified | Just one part fits, and the methods agree on which. They may still name different faults of that part. |
+| changed | One method blames a part that the other doesn't, even if the other blames nothing. |
+| ambiguous | More than one part fits, by the old method, the exact method or both, as the verdict says. A peak can be both changed and ambiguous. |
+| unidentified | No part fits by either method. |
+
+Some peaks are always ambiguous. A gear on a fixed axis has its tooth fault at its shaft's speed, and a planet's two meshes share a frequency.
+
+The old method has no frequency for a part outside its layout, or for a bearing with a race on a shaft outside it, so a peak that fits one is changed. If the train has no `old-layout` line, only the exact method is used, and no peak is changed.
+
+The peaks file has one frequency in Hz on each line, and `-` in its place reads standard input. These options say what fits:
 - `--rpm` is the speed of the input shaft, or of the one that `--at SHAFT` names, as below.
 - `--tolerance` is a percentage of the peak, such as `0.25%`, or a width on each side, such as `0.1Hz`.
 - `--harmonics N` also tries each frequency's multiples, up to N times it.
 - `--sidebands N` also tries up to N sidebands on each side of a centre, as below. N is from 0, the default, to 20.
-- The peaks file has one frequency in Hz on each line. `-` reads it from standard input.
-
-It exits with 0 after any report, with 1 if the train or a peak is refused, with 2 for a wrong option or a file that can't be read, with 3 if a report couldn't be written, and with 141 if its reader closed the pipe.
 
 ### The speed at another shaft
 If the tachometer isn't on the input, name its shaft with `--at`, in `frequencies` or `label`.
@@ -71,7 +105,43 @@ A sideband is at h x centre + k x spacing, for h from 1 to `--harmonics`, and k 
 
 A bearing's inner race is assumed to be the one that turns, unless either race is on an orbiting shaft. Then it's assumed to be the outer race, which has sidebands in place of the inner, and the roller's spacing is the speed between the races less the cage's frequency.
 
-**More sidebands bring more chance fits, so they need a tight tolerance.** One sideband alone can fit by chance. So the table after the entries lists each fault and h for which both a negative k and a positive k count. A sideband counts if an entry shows it, and that peak is nearer to it than to its own centre, h x centre, by that method. A tie doesn't count.
+**More sidebands bring more chance fits, so they need a tight tolerance.** One sideband alone can fit by chance. So the table after the entries lists each fault and h for which both a negative k and a positive k count. A sideband counts if an entry shows it, and that peak is nearer to it than to its own centre, h x centre, by that method. A tie doesn't count. Asking for more sidebands can take a row out of the table, if a peak then has a nearer sideband of the same fault.
+
+## Listing ratios and frequencies
+`ratios` prints how many times each shaft turns for one turn of the input, as an exact fraction and as a decimal. A negative ratio means that it turns the other way. A shaft that orbits gets a second row, as seen from its carrier.
+
+    out/gearfreq ratios examples/turbine.train
+
+That prints:
+
+    shaft    seen from      ratio     about
+    rotor    housing            1    1.0000
+    planets  housing       -20/13   -1.5385
+    planets  rotor         -33/13   -2.5385
+    low      housing         40/7    5.7143
+    middle   housing    -3280/161  -20.3727
+    high     housing    13120/161   81.4907
+
+`frequencies` prints each frequency at which a worn part would vibrate. Where the old method has one too, it gives that and its error. An orbiting shaft's rotation is measured against its carrier.
+
+    out/gearfreq frequencies examples/turbine.train --rpm 18 | head -4
+
+That prints:
+
+    part                               cause                        exact Hz    old Hz  old error
+    shaft rotor                        rotation                       0.3000    0.3000      0.00%
+    shaft planets                      rotation                       0.7615    0.7500     -1.52%
+    shaft low                          rotation                       1.7143    1.7100     -0.25%
+
+## Exit codes
+| Code | Meaning |
+|-|-|
+| 0 | The report was printed, with or without warnings. |
+| 1 | The train or a peak was refused. That includes a train that's locked, or that has a shaft whose speed the input doesn't decide. |
+| 2 | An option was wrong, a file couldn't be read, or the C module couldn't start, as when part of out/ is missing. |
+| 3 | The report couldn't be written. |
+| 101 | The C module's process was killed during the run. There's a message, and no report. |
+| 141 | The report's reader closed the pipe. |
 
 ## Declaring a train
 Write one statement on each line, and declare a name before you use it. `#` begins a comment, in the peaks file too. examples/ has two whole trains.
@@ -112,45 +182,53 @@ A train with one of these slips is also solved as declared. Their warnings follo
     Check bearing high: its rollers don't fit around it.
 
 ## What's proved
-These hold for every input, whenever the program gives an answer. The proofs begin once the files and options have been parsed, and take the C module's answers as given. They cover which parts `label` names, and its verdicts. Parsing, the C module, the `ratios` and `frequencies` reports, the printed numbers, lining up columns and the wording of messages are only tested, as the next section says.
+These statements hold for every input, whenever the program gives an answer. The proofs begin once the files and options have been parsed, and they take the C module's answers as given.
 
-Speeds:
-- **No gear slips.** The ratios are exact fractions that satisfy every mesh's equation, with the input turning and the housing still.
-- **Each mesh is worked out from the right shaft:** the only one that carries both gears, or carries one around the other. Whether the gears would physically fit isn't checked, apart from the warnings above.
-- **A train is called locked exactly when its input can't turn.** So a train in which other shafts are jammed is accepted, and they have a ratio of 0.
+### Speeds
+- **No gear slips.** The ratios are exact fractions that satisfy every mesh, with the input turning and the housing still.
+- **Each mesh is worked out from the right shaft,** which is the only one that carries both gears, or carries one around the other.
+- **A train is called locked exactly when its input can't turn.** Any other shaft that's jammed just has a ratio of 0.
 - **Any other train is refused exactly when some shaft can turn with the input held,** and just those shafts are named.
 
-Frequencies:
-- **The exact method gives each part all of its frequencies, and no others.** A shaft has its rotation, and a mesh has its meshing frequency, which is the same from either gear. Each gear in a mesh has a tooth fault, which counts every copy of its mate that it strikes. A bearing has the C module's four frequencies, at the speed between its races. Just the faults under "Sidebands" have sidebands, with those centres and spacings.
-- **The old method covers every bearing whose races are on its five shafts or the housing,** with the same four formulas and the same rules for sidebands. A bearing that holds a shaft in its carrier goes by the old method's speed for that shaft.
-- **If the old method's five ratios are the exact ones, both methods agree about those bearings,** sidebands included.
+### Frequencies
+- **The exact method gives each part all of its frequencies, and no others.**
+  - A shaft has its rotation, and a mesh has its meshing frequency, which is the same from either gear.
+  - Each gear in a mesh has a tooth fault, which counts every copy of its mate that it strikes.
+  - A bearing has the C module's four frequencies, at the speed between its races.
+  - Just the faults under "Sidebands" have sidebands, with those centres and spacings.
+- **The old method covers every bearing whose races are on its five shafts or the housing,** by the same formulas and rules for sidebands. A bearing that holds a shaft in its carrier goes by the old method's speed for that shaft.
+- **If rounding changes none of those five ratios, both methods agree about those bearings,** sidebands included.
 
-The rest of the old method is only tested: that each shaft gets its own rounded ratio, the speed between two shafts when a ratio is rounded, and the frequencies of meshes and gears.
-
-`--rpm` and `--at`:
-- **The exact method turns the shaft that `--at` names at exactly the given speed.** Its frequencies are those of the one speed of the input that does that. `--rpm` is divided by exactly 60.
+### `--rpm` and `--at`
+- **The exact method turns the shaft that `--at` names at exactly the given speed.** Only one speed of the input does that, and all of the method's frequencies go by it. `--rpm` is divided by exactly 60.
 - **So does the old method, by its own ratios.** For a shaft outside its layout, it takes the input's speed from the exact method.
 - **Naming the input changes nothing.**
 - **`--at` is refused only if it names no shaft, or one that stands still** in the housing by either method.
 
-Labels:
-- **`label` uses the train, speed, peaks, tolerance, harmonics and sidebands just as they were parsed,** with none capped or dropped. It skips the old method only if there's no `old-layout` line.
-- **Every part that fits a peak is named, and no other,** at any harmonic up to `--harmonics` and any sideband up to `--sidebands`. Each peak gets one entry, in order, with a row for each of those parts beside its method. The comparison with the tolerance doesn't round, and asking for more sidebands never drops a part.
-- **A peak is changed exactly when the methods blame different parts.** It's ambiguous by a method exactly when that blames more than one, and unidentified exactly when neither blames any. The peaks with each verdict are counted rightly, but printing those totals is only tested.
-- **The table of sidebands lists exactly the shown sidebands that count,** for each fault and h that has one on both sides, whatever order the peaks are in. An entry shows only a fault's nearest sideband, so asking for more can take a row out of the table. The table follows the entries just when `--sidebands` is above 0. Turning its rows into words is only tested.
+### Labels
+- **`label` uses your train, peaks and options just as they were parsed,** with none capped or dropped. It skips the old method only if there's no `old-layout` line.
+- **Each peak gets one entry, in order, which names every part that fits and no other,** beside the method that blames it. That covers every harmonic and sideband that you ask for, and the comparison with the tolerance doesn't round.
+- **Asking for more sidebands never drops a part.**
+- **A peak is called changed, ambiguous or unidentified exactly as the table of verdicts says,** and the peaks of each kind are counted rightly.
+- **The table of sidebands lists exactly the shown sidebands that count,** for each fault and h that has one on both sides, whatever order the peaks are in. It follows the entries just when `--sidebands` is above 0.
 
-Warnings and output:
-- **A ring and a sun that mesh with the same orbiting gear, on its carrier's axis, get a warning exactly when they're more than 4 teeth out.** No other gears get a warning on tooth counts.
+### Warnings and output
+- **A ring and a sun get a warning on tooth counts exactly when they're more than 4 teeth out,** if they mesh with the same orbiting gear, on its carrier's axis. No other gears get one.
 - **Exactly the suns that are too large, the gears in no mesh and the planets without copies get their warnings,** by the rules under "Other slips".
-- **A bearing gets a warning exactly when its rollers don't fit,** to within one part in 10^12, if its two diameters are between 10^-9 and 10^9. Other sizes are only tested.
+- **A bearing gets a warning exactly when its rollers don't fit,** to within one part in 10^12, if its two diameters are between 10^-9 and 10^9.
 - **The warnings go by kind, in the order above, and there are no others.** In each kind under "Other slips", a part comes once at most, in the order that they were declared.
-- **Each report is printed whole, and then its warnings.** Once the files and any `--at` have been accepted, the exit code is 0 unless printing fails.
+- **Each report is printed whole, and then its warnings.** Once the files and any `--at` have been accepted, the exit code is 0 unless printing fails or the program crashes.
 
-## What's only tested or checked
-test/model.py compares every cell of the three reports with a separate model's, on 500 generated trains. They include planets that carry planets, locked and undetermined trains, planets with several rings and suns, every kind of slip that gets a warning, and old layouts with extra parts and internal gears. Each train that can be solved is also run with `--at` at every shaft.
-- Tested: reading the files and options, which includes that every line is read and that no two parts of a kind share a name; that `--harmonics` takes any 64-bit count, and `--sidebands` just 0 to 20; and checking the `old-layout` line.
-- Tested: the C module, including how it rounds a tie; turning its floats into fractions, which recovers a bearing's exact values where they're simple fractions (NOTES.md has the limit); and the old method's frequencies for shafts, meshes and gears, its gears' sidebands, and that it has no others.
-- Tested: that fractions are in lowest terms; the `ratios` and `frequencies` reports; the wording of refusals; the warnings' text; the order of those on tooth counts, and that none of them is repeated; and in `label`, which of a fault's fitting sidebands is shown, the order of an entry's rows, the causes, the printed frequencies and the line of totals.
-- Tested: that when rounding changes no ratio, both methods give the same frequencies wherever the old method has one. That needs C's answers to be simple enough to recover from a float, as they are for any real tooth counts. The old method has none for a part outside its layout, or for a bearing with a race on a shaft outside it, so a peak that fits one is changed.
-- Tested: that the program gives an answer and doesn't crash, on damaged trains, 1,000 shafts, 40,000 warnings, 100,000 peaks, and 10,000 peaks with the most harmonics and sidebands. Memory grows with the square of the number of shafts, and is about 500 MB for 4,000.
-- Checked on every call: that reducing a fraction leaves no remainder, and that C's answers are finite and not negative. The C code runs in a sandbox.
+## What's only tested
+Nothing in this list is proved.
+- **Reading the files and options** is tested, including that every line is read, that names aren't repeated, that the `old-layout` line is checked, and that `--harmonics` takes any 64-bit count and `--sidebands` just 0 to 20.
+- **The C module** is tested, including how it rounds a tie. So is turning its floats into fractions, whose limit is in NOTES.md.
+- **Most of the old method** is tested. That covers which rounded ratio each shaft gets, the speed between two shafts when a ratio is rounded, the frequencies and sidebands of meshes and gears, and that it has no others.
+- **Agreement on parts other than bearings,** when rounding changes no ratio, is tested. It needs C's answers to be simple enough to recover from a float, as they are for any real tooth counts.
+- **The reports' text** is tested. That covers all of `ratios` and `frequencies`, the printed numbers and totals, lowest terms, the columns, and the wording of causes, the table of sidebands, warnings and refusals.
+- **Some choices and orders** are tested: which of a fault's fitting sidebands is shown, the order of an entry's rows, and that the warnings on tooth counts are in order and not repeated.
+- **That the program answers without crashing** is tested on damaged trains, 1,000 shafts, 40,000 warnings, 100,000 peaks, and 10,000 peaks with the most harmonics and sidebands. Memory grows with the square of the number of shafts, and is about 500 MB for 4,000.
+
+The tests in src/end_to_end/ run whole commands. test/model.py also compares every cell of the three reports with a separate model's, on 500 generated trains. They include planets that carry planets, locked and undetermined trains, every kind of slip that gets a warning, and old layouts with extra parts. Each train that can be solved is run with `--at` at every shaft.
+
+Two things are checked on every call as the program runs: that reducing a fraction leaves no remainder, and that C's answers are finite and not negative. The C code runs in a sandbox.
