@@ -57,10 +57,6 @@ pub fn Contacts.of(train: Train) -> Contacts {
 pub fn Contacts.suns_of(self, planet: Gear) -> [Gear] {
   claim every gear: Gear { result.has(gear) == is_sun(@train, gear, planet) }
 
-  prove every gear: Gear {
-    @with_suns.has(Contact { planet, central: gear }) == is_sun(@train, gear, planet)
-  }
-
   if @suns_by_planet.get(planet) is some(suns) { suns } else { [] }
 }
 

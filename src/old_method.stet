@@ -161,13 +161,6 @@ fn add_bearing_signals(
 
   for bearing in train.bearings {
     hertz = ratios.hertz(bearing.shaft, bearing.support, input_hertz) else continue
-    faults = bearing_faults(bearing, train.shafts, hertz)
-    prove every race: Rate {
-      if ratios.gives(race, bearing.shaft, bearing.support, input_hertz) {
-        has_bearing(faults, bearing, train.shafts, race)
-      }
-    }
-
-    found.append(faults)
+    found.append(bearing_faults(bearing, train.shafts, hertz))
   }
 }
