@@ -223,10 +223,11 @@ These statements hold for every input, whenever the program gives an answer. The
 Nothing in this list is proved.
 - **Reading the files and options** is tested, including that every line is read, that names aren't repeated, that the `old-layout` line is checked, and that `--harmonics` takes any 64-bit count and `--sidebands` just 0 to 20.
 - **The C module** is tested, including how it rounds a tie. So is turning its floats into fractions, whose limit is in NOTES.md.
-- **Most of the old method** is tested. That covers which rounded ratio each shaft gets, the speed between two shafts when a ratio is rounded, the frequencies and sidebands of meshes and gears, and that it has no others.
+- **The rest of the old method** is tested. That covers which rounded ratio each shaft gets, the speed between two shafts when a ratio is rounded, the frequencies and sidebands of meshes and gears, and that it has no others.
 - **Agreement on parts other than bearings,** when rounding changes no ratio, is tested. It needs C's answers to be simple enough to recover from a float, as they are for any real tooth counts.
-- **The reports' text** is tested. That covers all of `ratios` and `frequencies`, the printed numbers and totals, lowest terms, the columns, and the wording of causes, the table of sidebands, warnings and refusals.
+- **The rest of the reports' text** is tested. That covers all of `ratios` and `frequencies`, the printed numbers and totals, lowest terms, the columns, and the wording of causes, the table of sidebands, warnings and refusals.
 - **Some choices and orders** are tested: which of a fault's fitting sidebands is shown, the order of an entry's rows, and that the warnings on tooth counts are in order and not repeated.
+- **The warning on rollers** is tested for diameters beyond the range that's proved.
 - **That the program answers without crashing** is tested on damaged trains, 1,000 shafts, 40,000 warnings, 100,000 peaks, and 10,000 peaks with the most harmonics and sidebands. Memory grows with the square of the number of shafts, and is about 500 MB for 4,000.
 
 The tests in src/end_to_end/ run whole commands. test/model.py also compares every cell of the three reports with a separate model's, on 500 generated trains. They include planets that carry planets, locked and undetermined trains, every kind of slip that gets a warning, and old layouts with extra parts. Each train that can be solved is run with `--at` at every shaft.
