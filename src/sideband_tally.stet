@@ -31,7 +31,7 @@ spec fn Tally.lists(self, family: Family) -> Bool {
 spec fn Centre.is_before(self, other: Centre) -> Bool {
   if @rank != other.rank { return @rank < other.rank }
   if @harmonic != other.harmonic { return @harmonic < other.harmonic }
-  @sort_key() < other.sort_key()
+  (Int(@part.kind), @part.name, @cause) < (Int(other.part.kind), other.part.name, other.cause)
 }
 
 // Whether a peak that has these matches shows the sideband, and is nearer to it than to its centre.
